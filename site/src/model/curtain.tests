@@ -1,0 +1,19 @@
+// These are worked out by hand from 1,200 × √(distance × 100 ÷ tension).
+expect time_to_reach(100, bottom_strip) == 2_683
+expect time_to_reach(100, 20) == 6_000
+expect time_to_reach(100, top_strip) == 12_000
+expect time_to_reach(64, top_strip) == 15_000
+expect time_to_reach(121, top_strip) == 10_909
+
+test "the edge that's drawn passes a strip's middle in the microsecond that's counted" (
+  tension: Tension,
+  strip: Strip,
+) {
+  time = time_to_reach(tension, strip)
+  middle = F64(strip) + 0.5
+  expect edge_height(tension, time) <= middle < edge_height(tension, time + 1)
+}
+
+test "a curtain waits below the film until it's released" {
+  expect edge_height(100, -500) == -4.5 and edge_height(100, 0) == -4.5
+}

@@ -1,0 +1,115 @@
+// The shutter: a first curtain uncovers the film, and a second one follows and covers it again.
+// A moment is a count of whole microseconds since the first curtain was released.
+import ./curtain { Strip, Tension, factory_tension, strip_count, time_to_reach, top_strip }
+
+// How long the second curtain is held back. This is what a camera's speed dial sets.
+pub const shortest_delay = 1_000
+pub const longest_delay = 32_000
+
+pub type Delay = Int where shortest_delay <= it <= longest_delay
+
+pub type Curtain = first | second
+
+pub data Shutter {
+  first_tension: Tension = factory_tension,
+  second_tension: Tension = factory_tension,
+  delay: Delay,
+}
+
+pub type StripState = waiting | open | covered
+
+pub fn Shutter.uncovered_at(self, strip: Strip) -> Int { time_to_reach(@first_tension, strip) }
+
+// If the second curtain gets to a strip first, the two overlap there. The strip is then covered at
+// the very moment when it's uncovered.
+pub fn Shutter.covered_at(self, strip: Strip) -> Int {
+  max(@delay + time_to_reach(@second_tension, strip), @uncovered_at(strip))
+}
+
+// The moment by which both curtains have crossed the film.
+pub fn Shutter.closed_at(self) -> Int {
+  claim every strip: Strip { @covered_at(strip) <= result }
+
+  prove every strip: Strip { @covered_at(strip) <= @covered_at(top_strip) } by {
+    passes_in_order(self, strip, top_strip)
+  }
+
+  @covered_at(top_strip)
+}
+
+pub fn Shutter.state(self, strip: Strip, moment: Int) -> StripState {
+  claim (result == :open) == lets_light_in(self, strip, moment)
+
+  if moment < @uncovered_at(strip) {
+    :waiting
+  } else if moment < @covered_at(strip) {
+    :open
+  } else {
+    :covered
+  }
+}
+
+pub fn Shutter.exposure(self, strip: Strip) -> Int {
+  claim result == microseconds_lit(self, strip, @closed_at())
+  claim result >= 0
+
+  proof light_adds_up(self, strip, @closed_at())
+  @covered_at(strip) - @uncovered_at(strip)
+}
+
+// The part of a strip's exposure that it has had before this moment.
+pub fn Shutter.exposure_by(self, strip: Strip, moment: Int) -> Int {
+  claim result == microseconds_lit(self, strip, moment)
+  claim if moment >= @closed_at() { result == @exposure(strip) }
+
+  proof light_adds_up(self, strip, moment)
+  moment.clamp(@uncovered_at(strip), @covered_at(strip)) - @uncovered_at(strip)
+}
+
+// Every strip's exposure, from the bottom up.
+pub fn Shutter.exposures(self) -> List<Int> {
+  claim result.size == strip_count
+  claim every strip: Strip { result[strip] == @exposure(strip) }
+
+  List.filled_by(strip_count, strip => @exposure(strip))
+}
+
+// Light reaches a strip when the first curtain has got there and the second one hasn't.
+pub spec fn lets_light_in(shutter: Shutter, strip: Strip, moment: Int) -> Bool {
+  time_to_reach(shutter.first_tension, strip) <= moment
+    and moment < shutter.delay + time_to_reach(shutter.second_tension, strip)
+}
+
+// Counts a strip's light the slow way, one microsecond at a time.
+spec fn microseconds_lit(shutter: Shutter, strip: Strip, until: Int) -> Int {
+  decreases until
+
+  if until <= 0 { return 0 }
+  microseconds_lit(shutter, strip, until - 1)
+    + (if lets_light_in(shutter, strip, until - 1) { 1 } else { 0 })
+}
+
+proof fn light_adds_up(shutter: Shutter, strip: Strip, until: Int) {
+  decreases until
+
+  spec from = shutter.uncovered_at(strip)
+  claim microseconds_lit(shutter, strip, until)
+    == max(min(until, shutter.covered_at(strip)) - from, 0)
+
+  if until > 0 { light_adds_up(shutter, strip, until - 1) }
+}
+
+pub proof fn passes_in_order(shutter: Shutter, lower: Strip, higher: Strip) {
+  require lower <= higher
+  claim shutter.uncovered_at(lower) <= shutter.uncovered_at(higher)
+  claim shutter.covered_at(lower) <= shutter.covered_at(higher)
+
+  curtain.never_turns_back(shutter.first_tension, lower, higher)
+  curtain.never_turns_back(shutter.second_tension, lower, higher)
+}
+
+// Springs that match give an even picture, however weak or strong they both are.
+pub proof fn matched_springs_expose_evenly(shutter: Shutter, strip: Strip) {
+  require shutter.first_tension == shutter.second_tension
+  claim shutter.exposure(strip) == shutter.delay
+}
