@@ -1,0 +1,67 @@
+import test_tabs { BrowserTab, open_tab, wait }
+import ../helpers { button, part, slider, text_of }
+
+with test_tabs
+
+fn clock(tab: BrowserTab) -> Text { text_of(tab, "slit", ".clock") }
+
+fn now(tab: BrowserTab) -> Int {
+  tab.value(slider("slit", "Time")).to_int() else panic("the slider has no number")
+}
+
+test "the page opens in mid-travel, with each curtain where its spring has brought it" {
+  tab = open_tab("/")
+  expect clock(tab) == "10,000 µs"
+  expect tab.name_of(part("slit", ".gate")) == "The curtains, with 25 of 96 strips open"
+
+  // The edges are 64.9 and 39.9 strips up, at 2.5 units each from 254.
+  expect tab.attribute(part("slit", ".curtain.first"), "transform") == "translate(0 91.6)"
+  expect tab.attribute(part("slit", ".curtain.second"), "transform") == "translate(0 154.1)"
+}
+
+test "a release plays the whole shot in five seconds, and can be played again" {
+  tab = open_tab("/")
+  tab.type(slider("slit", "Time"), "0")
+  for _ in 0..2 {
+    tab.click(button("slit", "Release"))
+    wait(2500ms)
+    expect 7_700 < now(tab) < 8_100
+    wait(2700ms)
+    expect clock(tab) == "16,000 µs"
+  }
+}
+
+test "pausing holds the moment, and playing goes on from it" {
+  tab = open_tab("/")
+  tab.click(button("slit", "Play on"))
+  wait(500ms)
+  tab.click(button("slit", "Pause"))
+  paused_at = now(tab)
+  wait(1s)
+  expect now(tab) == paused_at and 11_400 < paused_at < 11_700
+  tab.click(button("slit", "Play on"))
+  wait(500ms)
+  expect 1_400 < now(tab) - paused_at < 1_700
+}
+
+test "scrubbing takes over from playing" {
+  tab = open_tab("/")
+  tab.click(button("slit", "Play on"))
+  wait(200ms)
+  tab.type(slider("slit", "Time"), "4321")
+  wait(1s)
+  expect clock(tab) == "4,321 µs"
+}
+
+test "the arrow keys step through time, and stop at its ends" {
+  tab = open_tab("/")
+  time = slider("slit", "Time")
+  tab.press_in(time, "right")
+  expect clock(tab) == "10,100 µs"
+  tab.type(time, "40")
+  tab.press_in(time, "left")
+  expect clock(tab) == "0 µs"
+  tab.type(time, "15990")
+  tab.press_in(time, "right")
+  expect clock(tab) == "16,000 µs"
+}
