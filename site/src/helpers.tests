@@ -10,3 +10,26 @@ pub fn slider(lesson: Str, label: Str) -> Text { part(lesson, "input[aria-label=
 pub fn text_of(tab: BrowserTab, lesson: Str, selector: Str) -> Text {
   tab.texts(part(lesson, selector)).join(" | ")
 }
+
+// The color of a picture at a point, in the frame's units of 360 by 240.
+pub fn color(tab: BrowserTab, canvas: Str, x: F64, y: F64) -> (Int, Int, Int) {
+  scale = tab.bounding_box(canvas).width / 360.0
+  found = tab.color_at(canvas, x * scale, y * scale)
+  (found.r, found.g, found.b)
+}
+
+// These are the colors in harbor.svg, and of film that got no light.
+pub const sky = (120, 170, 200)
+pub const sea = (35, 89, 116)
+pub const black = (0, 0, 0)
+
+// A picture is blank until its artwork has loaded.
+pub fn becomes_color(
+  tab: BrowserTab,
+  canvas: Str,
+  x: F64,
+  y: F64,
+  wanted: (Int, Int, Int),
+) -> Bool {
+  test_tabs.becomes_true(10s, () => color(tab, canvas, x, y) == wanted)
+}

@@ -1,4 +1,5 @@
 // The workbench on which every lesson and every solved mystery is shown.
+import ../darkroom/photograph { Photograph }
 import ../model/shot { Shot }
 import ../words { microseconds }
 import ./gate { Gate }
@@ -10,6 +11,12 @@ pub view Bench(label: Str, shot: Shot, player: playback) {
     <div class="inside">
       <p class="legend">"Inside the camera"</p>
       <Gate shot={shot} moment={player.moment}/>
+    </div>
+    <div class="result">
+      <p class="legend">"The picture so far"</p>
+      <div class="print">
+        <Photograph shot={shot} moment={player.moment} label="The picture so far"/>
+      </div>
     </div>
     <div class="timeline">
       <div class="transport">

@@ -1,5 +1,5 @@
 import test_tabs { BrowserTab, open_tab, wait }
-import ../helpers { button, part, slider, text_of }
+import ../helpers { button, color, part, sea, sky, slider, text_of }
 
 with test_tabs
 
@@ -64,4 +64,19 @@ test "the arrow keys step through time, and stop at its ends" {
   tab.type(time, "15990")
   tab.press_in(time, "right")
   expect clock(tab) == "16,000 µs"
+}
+
+test "the picture builds up from the bottom, and comes undone when time runs back" {
+  tab = open_tab("/")
+  print = part("slit", ".print canvas")
+  expect helpers.becomes_color(tab, print, 5.0, 235.0, sea)
+  expect color(tab, print, 5.0, 10.0).2 < 50
+
+  // Strip 59 was uncovered at 9,600 µs, so it has had a fifth of its light. 0.2^0.8 is 0.276.
+  expect color(tab, print, 5.0, 91.25) == (33, 47, 55)
+
+  tab.type(slider("slit", "Time"), "16000")
+  expect color(tab, print, 5.0, 10.0) == sky and color(tab, print, 5.0, 91.25) == sky
+  tab.type(slider("slit", "Time"), "0")
+  expect color(tab, print, 5.0, 235.0).2 < 50
 }

@@ -1,0 +1,51 @@
+// Paints a photograph as it stands at some moment, a strip at a time.
+import browser
+import ../bench/frame
+import ../model/curtain { Strip, strip_count }
+import ../model/shot { Shot }
+import ./artwork { Artwork }
+
+// How steeply the print answers to too little light, and to too much.
+const shadow_contrast = 0.8
+const highlight_contrast = 0.4
+
+pub fn develop(pen: CanvasRenderingContext2D, art: Artwork, shot: Shot, moment: Int) {
+  pen.set_transform(
+    F64(pen.canvas.width) / frame.width,
+    0,
+    0,
+    F64(pen.canvas.height) / frame.height,
+    0,
+    0,
+  )
+  pen.draw_image(art.harbor, 0, 0, frame.width, frame.height)
+  for strip in 0..strip_count {
+    expose(pen, strip, shot.light(strip, moment))
+    if shot.shutter.state(strip, moment) == :waiting { rule(pen, strip) }
+  }
+}
+
+// The scene is drawn correctly exposed, and this darkens or bleaches one strip of it.
+fn expose(pen: CanvasRenderingContext2D, strip: Strip, light: F64) {
+  if light < 1.0 {
+    fill_strip(pen, strip, "rgb(0 0 0 / {1.0 - light.pow(shadow_contrast)})")
+  } else if light > 1.0 {
+    excess = 1.0 - light.pow(-highlight_contrast)
+    pen.global_composite_operation = :color_dodge
+    fill_strip(pen, strip, "hsl(0 0% {100.0 * excess}%)")
+    pen.global_composite_operation = :source_over
+    fill_strip(pen, strip, "rgb(255 250 240 / {excess})")
+  }
+}
+
+fn fill_strip(pen: CanvasRenderingContext2D, strip: Strip, color: Str) {
+  pen.fill_style = color
+  pen.fill_rect(0, frame.top_of(strip), frame.width, frame.strip_height)
+}
+
+// A strip that's still waiting for the first curtain is ruled, to tell it from one that got no
+// light.
+fn rule(pen: CanvasRenderingContext2D, strip: Strip) {
+  pen.fill_style = "#332c26"
+  pen.fill_rect(0, frame.top_of(strip), frame.width, frame.strip_height / 2.0)
+}
