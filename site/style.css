@@ -91,3 +91,16 @@ h1, h2 {
   color: #efe7d8;
   box-shadow: 0 0 0 1px var(--bench-line), 0 18px 40px -22px #000;
 }
+
+/* The look colors a slider by --ring. */
+input[type="range"] { --ring: var(--thumb, #efe7d8); }
+
+/* What a bench has to say. It keeps room for its longest text, so the sliders under it hold still. */
+.finding {
+  min-height: 4.1rem;
+  padding: 0.55rem 0.85rem;
+  align-content: center;
+  border-radius: 8px;
+  background: #26201b;
+  font: 1.05rem/1.4 var(--font-heading);
+}

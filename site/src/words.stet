@@ -1,3 +1,35 @@
-// How figures are put into words.
+// How figures and findings are put into words.
+import ./model/curtain { strip_count }
+import ./model/flash
+import ./model/shutter { Shutter }
 
 pub fn microseconds(time: Int) -> Text { "{time.with_commas()} µs" }
+
+fn strips(count: Int) -> Text { count.with_noun("strip", "strips") }
+
+// What the curtains are doing at this moment.
+pub fn progress(shutter: Shutter, moment: Int) -> Text {
+  band = flash.band(shutter, moment)
+  if band.behind_first == strip_count {
+    return "The film is in the dark, behind the first curtain."
+  }
+
+  if band.behind_second == strip_count {
+    return "It’s over. The second curtain has covered the film."
+  }
+
+  if band.lit == strip_count {
+    return "The whole frame is open, and neither curtain is in the way."
+  }
+
+  if band.behind_second == 0 {
+    return "The first curtain has uncovered {strips(band.lit)} so far."
+  }
+
+  if band.behind_first == 0 {
+    return "The second curtain has {strips(band.lit)} left to cover."
+  }
+
+  "Both curtains are crossing the film. Light gets in only through the slit between them, "
+    + "which is {strips(band.lit)} wide."
+}

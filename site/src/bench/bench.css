@@ -1,14 +1,30 @@
 .bench {
   display: grid;
-  grid-template-columns: minmax(0, 46fr) minmax(0, 54fr);
-  gap: 1rem 1.75rem;
+  grid-template-columns: minmax(0, 44fr) minmax(0, 56fr);
+  gap: 0.9rem 1.75rem;
 }
 
-.transport { display: flex; align-items: center; gap: 1rem; }
+.result {
+  display: grid;
+  grid-template-columns: minmax(0, 1fr) 24px 15%;
+  align-content: start;
+}
+
+.over-bars { grid-column: 3; justify-self: end; }
+.print { outline: 1px solid var(--bench-line); cursor: crosshair; }
+.beside { position: relative; }
+.below { grid-column: 1 / -1; margin-top: 0.6rem; }
+
+.controls { display: flex; flex-direction: column; gap: 0.5rem; }
+.transport { display: flex; align-items: center; justify-content: space-between; gap: 1rem; }
 
 .clock {
   font-size: 1.35rem;
   font-variant-numeric: tabular-nums;
   white-space: nowrap;
   color: var(--light);
+}
+
+@media (width < 48rem) {
+  .bench { grid-template-columns: minmax(0, 1fr); padding: 0.9rem 0.75rem; }
 }

@@ -10,18 +10,16 @@ const shadow_contrast = 0.8
 const highlight_contrast = 0.4
 
 pub fn develop(pen: CanvasRenderingContext2D, art: Artwork, shot: Shot, moment: Int) {
-  pen.set_transform(
-    F64(pen.canvas.width) / frame.width,
-    0,
-    0,
-    F64(pen.canvas.height) / frame.height,
-    0,
-    0,
-  )
+  scale = F64(pen.canvas.width) / frame.width
+  pen.set_transform(scale, 0, 0, scale, 0, 0)
   pen.draw_image(art.harbor, 0, 0, frame.width, frame.height)
   for strip in 0..strip_count {
-    expose(pen, strip, shot.light(strip, moment))
-    if shot.shutter.state(strip, moment) == :waiting { rule(pen, strip) }
+    if shot.shutter.state(strip, moment) == :waiting {
+      // These are striped, to tell them from strips that have had their turn and got no light.
+      fill_strip(pen, strip, if strip % 2 == 0 { "#1a1613" } else { "#26201b" })
+    } else {
+      expose(pen, strip, shot.light(strip, moment))
+    }
   }
 }
 
@@ -41,11 +39,4 @@ fn expose(pen: CanvasRenderingContext2D, strip: Strip, light: F64) {
 fn fill_strip(pen: CanvasRenderingContext2D, strip: Strip, color: Str) {
   pen.fill_style = color
   pen.fill_rect(0, frame.top_of(strip), frame.width, frame.strip_height)
-}
-
-// A strip that's still waiting for the first curtain is ruled, to tell it from one that got no
-// light.
-fn rule(pen: CanvasRenderingContext2D, strip: Strip) {
-  pen.fill_style = "#332c26"
-  pen.fill_rect(0, frame.top_of(strip), frame.width, frame.strip_height / 2.0)
 }

@@ -21,12 +21,15 @@ test "the page opens in mid-travel, with each curtain where its spring has broug
 
 test "a release plays the whole shot in five seconds, and can be played again" {
   tab = open_tab("/")
+  tab.set_frame_rate(10)
   tab.type(slider("slit", "Time"), "0")
   for _ in 0..2 {
     tab.click(button("slit", "Release"))
     wait(2500ms)
-    expect 7_700 < now(tab) < 8_100
-    wait(2700ms)
+
+    // That's half of 16,000, less the frame or two that it takes to begin.
+    expect 8_000 - 2 * 320 <= now(tab) <= 8_000
+    wait(2800ms)
     expect clock(tab) == "16,000 µs"
   }
 }
@@ -37,7 +40,7 @@ test "pausing holds the moment, and playing goes on from it" {
   wait(500ms)
   tab.click(button("slit", "Pause"))
   paused_at = now(tab)
-  wait(1s)
+  wait(200ms)
   expect now(tab) == paused_at and 11_400 < paused_at < 11_700
   tab.click(button("slit", "Play on"))
   wait(500ms)
@@ -49,7 +52,7 @@ test "scrubbing takes over from playing" {
   tab.click(button("slit", "Play on"))
   wait(200ms)
   tab.type(slider("slit", "Time"), "4321")
-  wait(1s)
+  wait(200ms)
   expect clock(tab) == "4,321 µs"
 }
 
@@ -79,4 +82,60 @@ test "the picture builds up from the bottom, and comes undone when time runs bac
   expect color(tab, print, 5.0, 10.0) == sky and color(tab, print, 5.0, 91.25) == sky
   tab.type(slider("slit", "Time"), "0")
   expect color(tab, print, 5.0, 235.0).2 < 50
+}
+
+test "a longer delay holds the second curtain back, and a finished shot stays finished" {
+  tab = open_tab("/")
+  tab.type(slider("slit", "Time"), "16000")
+  tab.type(slider("slit", "Delay"), "30")
+  expect text_of(tab, "slit", ".figure") == "32,000 µs · 1/30 s"
+  expect clock(tab) == "44,000 µs"
+  expect text_of(tab, "slit", ".tick") == "0 ms | 8 ms | 16 ms | 24 ms | 32 ms | 40 ms"
+
+  tab.type(slider("slit", "Time"), "30000")
+  expect tab.name_of(part("slit", ".gate")) == "The curtains, with 96 of 96 strips open"
+  tab.type(slider("slit", "Delay"), "0")
+  expect clock(tab) == "16,000 µs"
+}
+
+test "a strip is chosen by its slider or by a click on the picture" {
+  tab = open_tab("/")
+  tab.type(slider("slit", "Strip"), "20")
+  expect text_of(tab, "slit", ".reading")
+    == "Strip 21 is uncovered at 6,000 µs and covered at 8,000 µs, so it gets 2,000 µs."
+  expect tab.attribute(part("slit", ".span"), "d") == "M 6000 75.5 H 8000"
+
+  tab.point_at(part("slit", ".print"), 50.0, 1.0)
+  tab.pointer_down()
+  tab.pointer_up()
+  expect text_of(tab, "slit", ".reading")
+    == "Strip 96 is uncovered at 12,000 µs and covered at 14,000 µs, so it gets 2,000 µs."
+}
+
+test "the graph is dragged to scrub, and lets go when the drag ends or is interrupted" {
+  tab = open_tab("/")
+  graph = part("slit", ".chart svg")
+  tab.point_at(graph, 4_000.0, 50.0)
+  expect now(tab) == 10_000
+  tab.pointer_down()
+  expect (now(tab) - 4_000).abs() < 50
+  tab.point_at(graph, -900.0, 50.0)
+  expect now(tab) == 0
+  tab.pointer_up()
+  tab.point_at(graph, 8_000.0, 50.0)
+  expect now(tab) == 0
+
+  tab.finger_down(graph, 12_000.0, 50.0)
+  tab.cancel_touch()
+  tab.point_at(graph, 2_000.0, 50.0)
+  expect (now(tab) - 12_000).abs() < 50
+}
+
+test "a faster speed on the dial narrows the slit" {
+  tab = open_tab("/")
+  expect text_of(tab, "slit", ".finding").ends_with("which is 25 strips wide.")
+  tab.click(button("slit", "1/1000"))
+  expect text_of(tab, "slit", ".finding").ends_with("which is 13 strips wide.")
+  expect text_of(tab, "slit", "[aria-pressed=true]") == "1/1000"
+  expect tab.value(slider("slit", "Delay")) == "0"
 }

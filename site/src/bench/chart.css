@@ -1,0 +1,34 @@
+/* The margin is half of a slider's thumb, so that the slider below lines up with the graph. */
+.chart {
+  position: relative;
+  margin: 0 9px;
+  padding-bottom: 1.1rem;
+  font-size: 0.7rem;
+  color: var(--bench-label);
+  user-select: none;
+}
+
+svg {
+  display: block;
+  width: 100%;
+  height: 7.5rem;
+  background: #211c18;
+  cursor: ew-resize;
+  touch-action: pan-y;
+}
+
+path, polyline { fill: none; vector-effect: non-scaling-stroke; }
+.grid { stroke: var(--bench-line); }
+.slit { fill: var(--light); fill-opacity: 0.5; }
+.first { stroke: var(--first); stroke-width: 2.5; }
+.second { stroke: var(--second); stroke-width: 2.5; }
+.future { fill: var(--bench); fill-opacity: 0.45; }
+.level { stroke: #fff; stroke-opacity: 0.3; stroke-dasharray: 2 4; }
+.span { stroke: #fff; stroke-width: 3; }
+.now { stroke: var(--light); stroke-width: 2; }
+
+.edge, .tick { position: absolute; white-space: nowrap; pointer-events: none; }
+.edge { left: 0.35rem; }
+.top { top: 0.1rem; }
+.bottom { bottom: 1.2rem; }
+.tick { bottom: 0; translate: -50%; }

@@ -1,0 +1,66 @@
+// The race as a graph, which can be dragged to move through time. Its units are the model's own:
+// microseconds across, and strips down from the top of the film.
+import ../model/curtain { Strip, strip_count, top_strip }
+import ../model/shot { Shot }
+import ./playback { playback }
+
+pub view Chart(shot: Shot, strip: Strip, player: playback) {
+  // This is the pointer that's dragging, if any is.
+  var holder: Int? = none
+
+  live end = shot.ends_at()
+  live uncovering = points(List.filled_by(strip_count, each => shot.shutter.uncovered_at(each)))
+  live covering = points(List.filled_by(strip_count, each => shot.shutter.covered_at(each)))
+
+  fn seek_to(event: PointerEvent) {
+    player.seek((event.x / event.width * F64(@end)).round().to_int_clamped(0, @end))
+  }
+
+  <div class="chart">
+    <svg
+      viewBox="0 0 {@end} {strip_count}"
+      preserveAspectRatio="none"
+      role="img"
+      aria-label="A graph of each curtain’s height against time"
+      on.pointerdown={
+        if event.button != 0 { return }
+        @holder = event.id
+        seek_to(event)
+      }
+      on.pointermove={if @holder == event.id { seek_to(event) }}
+      on.pointerup={@holder = none}
+      on.pointercancel={@holder = none}
+    >
+      for tick in ticks(@end) { <path class="grid" d="M {tick} 0 V {strip_count}"/> }
+      <polygon class="slit" points={(@uncovering + @covering.reversed()).join(" ")}/>
+      <polyline class="first" points={@uncovering.join(" ")}/>
+      <polyline class="second" points={@covering.join(" ")}/>
+      <rect class="future" x={player.moment} width={@end - player.moment} height={strip_count}/>
+      <path class="level" d="M 0 {middle_of(strip)} H {@end}"/>
+      <path
+        class="span"
+        d="M {shot.shutter.uncovered_at(strip)} {middle_of(strip)} H {shot.shutter.covered_at(strip)}"
+      />
+      <path class="now" d="M {player.moment} 0 V {strip_count}"/>
+    </svg>
+    <div aria-hidden="true">
+      <span class="edge top">"top of the film"</span>
+      <span class="edge bottom">"bottom"</span>
+      for tick in ticks(@end) {
+        <span class="tick" style.left="{100.0 * F64(tick) / F64(@end)}%">"{tick / 1_000} ms"</span>
+      }
+    </div>
+  </div>
+}
+
+fn middle_of(strip: Strip) -> F64 { F64(top_strip - strip) + 0.5 }
+
+// One point for each strip, from the bottom up.
+fn points(moments: [Int]) -> List<Text> {
+  List.filled_by(strip_count, strip => "{moments[strip]},{middle_of(strip)}")
+}
+
+fn ticks(end: Int) -> List<Int> {
+  step = if end <= 24_000 { 4_000 } else { 8_000 }
+  List.filled_by(end / step + 1, index => index * step)
+}

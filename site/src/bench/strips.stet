@@ -1,0 +1,54 @@
+// Each strip's exposure: all of them as bars, and one of them in figures.
+import ../model/curtain { Strip, strip_count, top_strip }
+import ../model/shutter { Shutter }
+import ../words { microseconds }
+
+// The bars have room for this many times the delay, and a longer one runs off the edge.
+const room = 2
+
+pub view ExposureBars(shutter: Shutter, moment: Int) {
+  live so_far = List.filled_by(strip_count, strip => shutter.exposure_by(strip, moment))
+
+  <svg
+    class="bars"
+    viewBox="0 0 {room * shutter.delay} {strip_count}"
+    preserveAspectRatio="none"
+    role="img"
+    aria-label="A bar for each strip’s exposure"
+  >
+    <path class="in-all" d={outline(shutter.exposures())}/>
+    <path class="so-far" d={outline(@so_far)}/>
+    <path class="correct" d="M {shutter.delay} 0 V {strip_count}"/>
+  </svg>
+}
+
+// A staircase with a step for each strip, from the bottom up.
+fn outline(lengths: [Int]) -> Text {
+  "M0 {strip_count}" + lengths.map(length => "H{length}v-1").join("") + "H0Z"
+}
+
+// An upright slider beside the picture, whose thumb points at the chosen strip.
+pub view StripPicker(edit strip: Strip) {
+  <input
+    type="range"
+    class="picker"
+    aria-label="Strip"
+    aria-valuetext="Strip {@strip + 1} of {strip_count}"
+    min="0"
+    max={top_strip}
+    value={edit @strip}
+  />
+}
+
+pub fn strip_under(event: PointerEvent) -> Strip {
+  ((1.0 - event.y / event.height) * F64(strip_count)).floor().to_int_clamped(0, top_strip)
+}
+
+pub view StripReading(shutter: Shutter, strip: Strip) {
+  <p class="reading">
+    <b>"Strip {strip + 1}"</b>
+    " is uncovered at "<span class="first">{microseconds(shutter.uncovered_at(strip))}</span>
+    " and covered at "<span class="second">{microseconds(shutter.covered_at(strip))}</span>
+    ", so it gets "<b class="exposure">{microseconds(shutter.exposure(strip))}</b>"."
+  </p>
+}
