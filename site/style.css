@@ -104,3 +104,9 @@ input[type="range"] { --ring: var(--thumb, #efe7d8); }
   background: #26201b;
   font: 1.05rem/1.4 var(--font-heading);
 }
+
+.choices {
+  display: flex;
+
+  button { flex: 1 1 auto; padding-inline: 0.2rem; }
+}

@@ -1,4 +1,5 @@
 import ./essay/slit { SlitLesson }
+import ./essay/springs { SpringsLesson }
 
 view Page() {
   <main>
@@ -10,5 +11,6 @@ view Page() {
       </p>
     </header>
     <SlitLesson/>
+    <SpringsLesson/>
   </main>
 }

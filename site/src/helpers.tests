@@ -23,7 +23,8 @@ pub const sky = (120, 170, 200)
 pub const sea = (35, 89, 116)
 pub const black = (0, 0, 0)
 
-// A picture is blank until its artwork has loaded.
+// A picture is blank until its artwork has loaded. The browser rounds a shade's opacity to one of
+// 256 levels before it blends, so a color may be one level from the exact answer.
 pub fn becomes_color(
   tab: BrowserTab,
   canvas: Str,
@@ -31,5 +32,8 @@ pub fn becomes_color(
   y: F64,
   wanted: (Int, Int, Int),
 ) -> Bool {
-  test_tabs.becomes_true(10s, () => color(tab, canvas, x, y) == wanted)
+  test_tabs.becomes_true(10s, () => {
+    (red, green, blue) = color(tab, canvas, x, y)
+    [red - wanted.0, green - wanted.1, blue - wanted.2].all(error => error.abs() <= 1)
+  })
 }

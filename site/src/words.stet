@@ -1,5 +1,6 @@
 // How figures and findings are put into words.
-import ./model/curtain { strip_count }
+import ./model/curtain { strip_count, top_strip }
+import ./model/diagnosis { diagnose }
 import ./model/flash
 import ./model/shutter { Shutter }
 
@@ -32,4 +33,26 @@ pub fn progress(shutter: Shutter, moment: Int) -> Text {
 
   "Both curtains are crossing the film. Light gets in only through the slit between them, "
     + "which is {strips(band.lit)} wide."
+}
+
+pub fn finding(shutter: Shutter) -> Text {
+  top = shutter.exposure(top_strip)
+  shortfall = "The top strip gets {microseconds(top)} in place of {shutter.delay.with_commas()}."
+  match diagnose(shutter) {
+    :even => "An even picture. Every strip gets exactly {microseconds(shutter.delay)}."
+    :passable => "Nobody would notice. {shortfall}"
+    :dark_top => "A dark edge: the second curtain is gaining on the first. {shortfall}"
+    :pale_top => "A washed-out edge: the second curtain is falling behind. {shortfall}"
+    :blank(count) => "The second curtain catches the first, and the slit closes. That leaves {strips(count)} with no light at all."
+  }
+}
+
+pub fn short_finding(shutter: Shutter) -> Text {
+  match diagnose(shutter) {
+    :even => "even"
+    :passable => "looks fine"
+    :dark_top => "dark top"
+    :pale_top => "pale top"
+    :blank(_) => "slit closes"
+  }
 }

@@ -16,6 +16,8 @@
 .below { grid-column: 1 / -1; margin-top: 0.6rem; }
 
 .controls { display: flex; flex-direction: column; gap: 0.5rem; }
+.footer { grid-column: 1 / -1; }
+.footer:empty { display: none; }
 .transport { display: flex; align-items: center; justify-content: space-between; gap: 1rem; }
 
 .clock {

@@ -9,8 +9,14 @@ import ./playback { playback }
 import ./scrubber { PlayButton, TimeSlider }
 import ./strips { ExposureBars, StripPicker, StripReading, strip_under }
 
-// The children are the lesson's own controls.
-pub view Bench(label: Str, shot: Shot, player: playback, children: view()) {
+// The children are the lesson's own controls, and the footer goes under everything else.
+pub view Bench(
+  label: Str,
+  shot: Shot,
+  player: playback,
+  children: view(),
+  footer: view() = view() {},
+) {
   var strip: Strip = strip_count / 2 - 1
 
   <div class="bench dark" role="group" aria-label={label}>
@@ -28,6 +34,7 @@ pub view Bench(label: Str, shot: Shot, player: playback, children: view()) {
       </div>
     </div>
     <div class="controls">children()</div>
+    <div class="footer">footer()</div>
   </div>
 }
 
@@ -35,7 +42,7 @@ view Result(shot: Shot, moment: Int, edit strip: Strip) {
   <div class="result">
     <p class="legend">"The picture so far"</p>
     <p class="legend over-bars">"Exposure"</p>
-    <div class="print" on.click={@strip = strip_under(event)}>
+    <div class="print" role="presentation" on.click={@strip = strip_under(event)}>
       <Photograph shot={shot} moment={moment} label="The picture so far"/>
     </div>
     <div class="beside"><StripPicker strip={edit @strip}/></div>

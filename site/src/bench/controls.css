@@ -7,5 +7,7 @@
 .figure { font-variant-numeric: tabular-nums; font-weight: 400; }
 input { grid-column: 1 / -1; }
 
-.dial { display: flex; }
-.dial button { flex: 1; padding-inline: 0.2rem; font-variant-numeric: tabular-nums; }
+.adjustments { display: grid; grid-template-columns: 1fr 1fr; gap: 0.4rem 1.5rem; }
+.across { grid-column: 1 / -1; }
+.first { --thumb: var(--first); }
+.second { --thumb: var(--second); }

@@ -1,7 +1,30 @@
 // The sliders that adjust a shutter.
+import ../model/curtain { Tension, strongest_tension, weakest_tension }
 import ../model/dial { Speed, notch_of, notches, speed_name }
-import ../model/shutter { Delay }
+import ../model/shutter { Delay, Shutter }
 import ../words { microseconds }
+
+// All three adjustments, for the lessons that go inside the camera.
+pub view Adjustments(edit shutter: Shutter) {
+  <div class="adjustments">
+    <SpringSlider name="First spring" class="first" tension={edit @shutter.first_tension}/>
+    <SpringSlider name="Second spring" class="second" tension={edit @shutter.second_tension}/>
+    <div class="across"><DelaySlider delay={edit @shutter.delay}/></div>
+  </div>
+}
+
+view SpringSlider(name: Str, edit tension: Tension, ...div) {
+  <div ...>
+    <Setting
+      name={name}
+      reading="{@tension}%"
+      min={weakest_tension}
+      max={strongest_tension}
+      position={@tension}
+      on.slide={@tension = value}
+    />
+  </div>
+}
 
 pub view DelaySlider(edit delay: Delay) {
   <Setting
@@ -15,7 +38,7 @@ pub view DelaySlider(edit delay: Delay) {
 }
 
 pub view SpeedDial(edit delay: Delay) {
-  <div class="segmented dial" role="group" aria-label="Speed dial">
+  <div class="segmented choices" role="group" aria-label="Speed dial">
     for speed in Speed.all {
       <button aria-pressed={@delay == speed.delay} on.click={@delay = speed.delay}>
         {speed.mark}

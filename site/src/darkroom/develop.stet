@@ -5,9 +5,9 @@ import ../model/curtain { Strip, strip_count }
 import ../model/shot { Shot }
 import ./artwork { Artwork }
 
-// How steeply the print answers to too little light, and to too much.
-const shadow_contrast = 0.8
-const highlight_contrast = 0.4
+// These shape the film's answer to too little light, and to too much. It forgives small errors.
+const shadow_curve = 1.6
+const highlight_curve = 0.4
 
 pub fn develop(pen: CanvasRenderingContext2D, art: Artwork, shot: Shot, moment: Int) {
   scale = F64(pen.canvas.width) / frame.width
@@ -26,9 +26,9 @@ pub fn develop(pen: CanvasRenderingContext2D, art: Artwork, shot: Shot, moment: 
 // The scene is drawn correctly exposed, and this darkens or bleaches one strip of it.
 fn expose(pen: CanvasRenderingContext2D, strip: Strip, light: F64) {
   if light < 1.0 {
-    fill_strip(pen, strip, "rgb(0 0 0 / {1.0 - light.pow(shadow_contrast)})")
+    fill_strip(pen, strip, "rgb(0 0 0 / {(1.0 - light).pow(shadow_curve)})")
   } else if light > 1.0 {
-    excess = 1.0 - light.pow(-highlight_contrast)
+    excess = 1.0 - light.pow(-highlight_curve)
     pen.global_composite_operation = :color_dodge
     fill_strip(pen, strip, "hsl(0 0% {100.0 * excess}%)")
     pen.global_composite_operation = :source_over

@@ -75,8 +75,8 @@ test "the picture builds up from the bottom, and comes undone when time runs bac
   expect helpers.becomes_color(tab, print, 5.0, 235.0, sea)
   expect color(tab, print, 5.0, 10.0).2 < 50
 
-  // Strip 59 was uncovered at 9,600 µs, so it has had a fifth of its light. 0.2^0.8 is 0.276.
-  expect color(tab, print, 5.0, 91.25) == (33, 47, 55)
+  // Strip 59 was uncovered at 9,600 µs, so it has had a fifth of its light. 1 − 0.8^1.6 is 0.3.
+  expect color(tab, print, 5.0, 91.25) == (36, 51, 60)
 
   tab.type(slider("slit", "Time"), "16000")
   expect color(tab, print, 5.0, 10.0) == sky and color(tab, print, 5.0, 91.25) == sky

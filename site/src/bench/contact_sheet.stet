@@ -1,0 +1,30 @@
+// A strip of film with the same shot at every marked speed. Choosing a frame sets the dial.
+import ../darkroom/photograph { Photograph }
+import ../model/dial { Speed }
+import ../model/shot { Shot }
+import ../model/shutter { Delay, Shutter }
+
+pub view ContactSheet(shot: Shot, caption: fn(Shot) -> Text, on.choose: Delay) {
+  <div class="sheet" role="group" aria-label="The same springs at every speed">
+    <p class="legend">"The same springs at every speed"</p>
+    <div class="film">
+      for speed in Speed.all {
+        frame = Shot { ..shot, shutter: Shutter { ..shot.shutter, delay: speed.delay } }
+        <button
+          class="plain"
+          aria-label="{speed.mark}, {caption(frame)}"
+          aria-pressed={speed.delay == shot.shutter.delay}
+          on.click={on.choose(speed.delay)}
+        >
+          <Photograph
+            shot={frame}
+            moment={frame.ends_at()}
+            label="At {speed.mark}"
+            strip_pixels={2}
+          />
+          <span><b>{speed.mark}</b>" "<span>{caption(frame)}</span></span>
+        </button>
+      }
+    </div>
+  </div>
+}

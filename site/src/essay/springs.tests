@@ -1,0 +1,99 @@
+import test_tabs { BrowserTab, open_tab, wait }
+import ../helpers { becomes_color, black, button, color, part, sky, slider, text_of }
+
+with test_tabs
+
+const print = part("springs", ".print canvas")
+
+fn finding(tab: BrowserTab) -> Text { text_of(tab, "springs", ".finding") }
+
+fn sheet(tab: BrowserTab) -> List<Text> { tab.texts(part("springs", ".sheet button")) }
+
+test "the tired camera is put right by tightening its first spring" {
+  tab = open_tab("/")
+
+  // At 87% the first curtain takes 12,865 µs, and the second arrives at 13,000.
+  expect finding(tab)
+    == "A dark edge: the second curtain is gaining on the first. The top strip gets 135 µs in place of 1,000."
+
+  // The sky is dimmed to 1 − 0.865^1.6, which is 0.207.
+  expect becomes_color(tab, print, 5.0, 1.25, (25, 35, 41))
+
+  tab.type(slider("springs", "First spring"), "100")
+  expect finding(tab) == "An even picture. Every strip gets exactly 1,000 µs."
+  expect color(tab, print, 5.0, 1.25) == sky
+  expect text_of(tab, "springs", ".choices [aria-pressed=true]") == "As new"
+}
+
+test "a tired second spring washes out the top, and two tired springs do no harm" {
+  tab = open_tab("/")
+  tab.click(button("springs", "Tired second"))
+  expect finding(tab)
+    == "A washed-out edge: the second curtain is falling behind. The top strip gets 2,416 µs in place of 1,000."
+  expect text_of(tab, "springs", ".spring") == "100% | 80%"
+  expect color(tab, print, 5.0, 1.25).0 > color(tab, print, 5.0, 120.0).0 > sky.0
+
+  tab.type(slider("springs", "First spring"), "80")
+  expect finding(tab) == "An even picture. Every strip gets exactly 1,000 µs."
+}
+
+test "when the slit closes, the strips above it are black and read zero" {
+  tab = open_tab("/")
+  tab.type(slider("springs", "First spring"), "64")
+  expect finding(tab).ends_with("That leaves 89 strips with no light at all.")
+  expect text_of(tab, "springs", ".reading")
+    == "Strip 48 is uncovered at 10,816 µs and covered at 10,816 µs, so it gets 0 µs."
+  expect becomes_color(tab, print, 5.0, 221.25, black)
+  expect color(tab, print, 5.0, 223.75) != black
+}
+
+test "the bars and the graph are drawn from each strip's own times" {
+  tab = open_tab("/")
+  tab.type(slider("springs", "Time"), "3000")
+
+  // The bottom strips are uncovered at 2,876 and 3,151 µs, and covered at 3,683 and 3,939.
+  in_all = tab.attribute(part("springs", ".in-all"), "d") else ""
+  expect in_all.starts_with("M0 96H807v-1H788v-1") and in_all.ends_with("H135v-1H0Z")
+  expect tab.attribute(part("springs", ".so-far"), "d")
+    == "M0 96H124v-1" + "H0v-1".repeat(95) + "H0Z"
+
+  first = tab.attribute(part("springs", ".chart .first"), "points") else ""
+  second = tab.attribute(part("springs", ".chart .second"), "points") else ""
+  expect first.starts_with("2876,95.5 3151,94.5 ") and first.ends_with(" 12865,0.5")
+  expect second.starts_with("3683,95.5 3939,94.5 ") and second.ends_with(" 13000,0.5")
+}
+
+test "the contact sheet shows the fault only at fast speeds, and sets the dial" {
+  tab = open_tab("/")
+  expect sheet(tab) == [
+    "1/1000 dark top", "1/500 dark top", "1/250 dark top",
+    "1/125 looks fine", "1/60 looks fine", "1/30 looks fine",
+  ]
+
+  // At 1/500 the top strip has 57% of its light, which dims the sky to 0.738.
+  expect becomes_color(
+    tab,
+    part("springs", "canvas[aria-label='At 1/500']"),
+    5.0,
+    1.0,
+    (89, 126, 148),
+  )
+
+  tab.click("1/30, looks fine")
+  expect finding(tab) == "Nobody would notice. The top strip gets 31,135 µs in place of 32,000."
+  tab.click(button("springs", "Both tired"))
+  expect finding(tab) == "An even picture. Every strip gets exactly 32,000 µs."
+  expect sheet(tab).all(caption => caption.ends_with(" even"))
+}
+
+test "a spring can be changed while the shot plays, and other benches are left alone" {
+  tab = open_tab("/")
+  tab.set_frame_rate(10)
+  tab.click(button("springs", "Release"))
+  wait(2s)
+  tab.type(slider("springs", "Second spring"), "60")
+  wait(4s)
+  expect text_of(tab, "springs", ".clock") == "20,000 µs"
+  expect text_of(tab, "slit", ".clock") == "10,000 µs"
+  expect text_of(tab, "slit", ".spring") == "100% | 100%"
+}
