@@ -12,6 +12,7 @@
   --first: #5cc4c0;
   --second: #f58a62;
   --light: #ffe2a0;
+  --safe: #8fd67c;
   --bench: #151210;
   --bench-line: #3a332d;
   --bench-label: #b3a795;
@@ -97,12 +98,15 @@ input[type="range"] { --ring: var(--thumb, #efe7d8); }
 
 /* What a bench has to say. It keeps room for its longest text, so the sliders under it hold still. */
 .finding {
-  min-height: 4.1rem;
-  padding: 0.55rem 0.85rem;
+  min-height: 5.1rem;
+  padding: 0.45rem 0.85rem;
   align-content: center;
   border-radius: 8px;
   background: #26201b;
-  font: 1.05rem/1.4 var(--font-heading);
+  font: 1.02rem/1.35 var(--font-heading);
+
+  /* A narrow screen has no such room to spare, so there it goes under the sliders. */
+  @media (width < 64rem) { order: 1; }
 }
 
 .choices {
@@ -110,3 +114,14 @@ input[type="range"] { --ring: var(--thumb, #efe7d8); }
 
   button { flex: 1 1 auto; padding-inline: 0.2rem; }
 }
+
+.actions {
+  display: flex;
+  flex-wrap: wrap;
+  gap: 0.5rem;
+
+  button { flex: 1 1 auto; }
+}
+
+.good { color: var(--safe); }
+.bad { color: #ff8f8f; }

@@ -1,3 +1,4 @@
+import ./essay/flash { FlashLesson }
 import ./essay/slit { SlitLesson }
 import ./essay/springs { SpringsLesson }
 
@@ -12,5 +13,6 @@ view Page() {
     </header>
     <SlitLesson/>
     <SpringsLesson/>
+    <FlashLesson/>
   </main>
 }

@@ -1,8 +1,8 @@
 // How figures and findings are put into words.
-import ./model/curtain { strip_count, top_strip }
+import ./model/curtain { Strip, strip_count, top_strip }
 import ./model/diagnosis { diagnose }
 import ./model/flash
-import ./model/shutter { Shutter }
+import ./model/shutter { Shutter, lets_light_in }
 
 pub fn microseconds(time: Int) -> Text { "{time.with_commas()} µs" }
 
@@ -55,4 +55,33 @@ pub fn short_finding(shutter: Shutter) -> Text {
     :pale_top => "pale top"
     :blank(_) => "slit closes"
   }
+}
+
+// This is the only place where a flash is called safe.
+pub fn flash_verdict(shutter: Shutter, fired: Int) -> Str {
+  claim (result == "Safe") == (every strip: Strip { lets_light_in(shutter, strip, fired) })
+
+  if flash.is_safe(shutter, fired) { "Safe" } else { "Not safe" }
+}
+
+pub fn flash_finding(shutter: Shutter, fired: Int) -> Text {
+  band = flash.band(shutter, fired)
+  var sentences: List<Text> = [
+    "At {microseconds(fired)} the flash lit {band.lit} of {strip_count} strips.",
+  ]
+  if band.behind_first > 0 {
+    sentences.push("The first curtain still hid {band.behind_first}.")
+  }
+
+  if band.behind_second > 0 {
+    sentences.push("The second curtain had covered {band.behind_second}.")
+  }
+
+  sentences.join(" ")
+}
+
+pub fn flash_chance(shutter: Shutter) -> Text {
+  window =
+    flash.safe_window(shutter) else return "With these settings, the whole frame is never open."
+  "The whole frame is open from {window.from.with_commas()} until {microseconds(window.until)}."
 }

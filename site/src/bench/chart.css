@@ -8,7 +8,7 @@
   user-select: none;
 }
 
-svg {
+.chart > svg {
   display: block;
   width: 100%;
   height: 7.5rem;
@@ -25,6 +25,8 @@ path, polyline { fill: none; vector-effect: non-scaling-stroke; }
 .future { fill: var(--bench); fill-opacity: 0.45; }
 .level { stroke: #fff; stroke-opacity: 0.3; stroke-dasharray: 2 4; }
 .span { stroke: #fff; stroke-width: 3; }
+.safe-window { fill: var(--safe); fill-opacity: 0.7; }
+.fired { stroke: #fff; stroke-width: 1.5; }
 .now { stroke: var(--light); stroke-width: 2; }
 
 .edge, .tick { position: absolute; white-space: nowrap; pointer-events: none; }
@@ -32,3 +34,17 @@ path, polyline { fill: none; vector-effect: non-scaling-stroke; }
 .top { top: 0.1rem; }
 .bottom { bottom: 1.2rem; }
 .tick { bottom: 0; translate: -50%; }
+
+.bolt {
+  position: absolute;
+  top: -0.55rem;
+  display: grid;
+  place-items: center;
+  width: 1.3rem;
+  height: 1.3rem;
+  translate: -50%;
+  border-radius: 50%;
+  background: #fff;
+  color: #000;
+  pointer-events: none;
+}

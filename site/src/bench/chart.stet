@@ -1,6 +1,8 @@
 // The race as a graph, which can be dragged to move through time. Its units are the model's own:
 // microseconds across, and strips down from the top of the film.
+import icons { Icon }
 import ../model/curtain { Strip, strip_count, top_strip }
+import ../model/flash
 import ../model/shot { Shot }
 import ./playback { playback }
 
@@ -33,6 +35,14 @@ pub view Chart(shot: Shot, strip: Strip, player: playback) {
     >
       for tick in ticks(@end) { <path class="grid" d="M {tick} 0 V {strip_count}"/> }
       <polygon class="slit" points={(@uncovering + @covering.reversed()).join(" ")}/>
+      if shot.subject is :parlor(_) and flash.safe_window(shot.shutter) is some(window) {
+        <rect
+          class="safe-window"
+          x={window.from}
+          width={window.until - window.from}
+          height={strip_count}
+        />
+      }
       <polyline class="first" points={@uncovering.join(" ")}/>
       <polyline class="second" points={@covering.join(" ")}/>
       <rect class="future" x={player.moment} width={@end - player.moment} height={strip_count}/>
@@ -41,17 +51,23 @@ pub view Chart(shot: Shot, strip: Strip, player: playback) {
         class="span"
         d="M {shot.shutter.uncovered_at(strip)} {middle_of(strip)} H {shot.shutter.covered_at(strip)}"
       />
+      if shot.flash_at() is some(fired) { <path class="fired" d="M {fired} 0 V {strip_count}"/> }
       <path class="now" d="M {player.moment} 0 V {strip_count}"/>
     </svg>
     <div aria-hidden="true">
       <span class="edge top">"top of the film"</span>
       <span class="edge bottom">"bottom"</span>
+      if shot.flash_at() is some(fired) {
+        <span class="bolt" style.left="{percent(fired, @end)}%"><Icon name={icons.zap}/></span>
+      }
       for tick in ticks(@end) {
-        <span class="tick" style.left="{100.0 * F64(tick) / F64(@end)}%">"{tick / 1_000} ms"</span>
+        <span class="tick" style.left="{percent(tick, @end)}%">"{tick / 1_000} ms"</span>
       }
     </div>
   </div>
 }
+
+fn percent(moment: Int, end: Int) -> F64 { 100.0 * F64(moment) / F64(end) }
 
 fn middle_of(strip: Strip) -> F64 { F64(top_strip - strip) + 0.5 }
 

@@ -11,7 +11,7 @@
 }
 
 button { display: block; width: 100%; padding: 0; font-size: 0.75rem; color: #e2c79b; cursor: pointer; }
-button > span { display: flex; justify-content: space-between; margin-top: 0.25rem; white-space: nowrap; }
+button > span { display: flex; justify-content: center; gap: 0.5em; margin-top: 0.25rem; white-space: nowrap; }
 button[aria-pressed="true"] { color: #fff; }
 button[aria-pressed="true"] :global(canvas) { outline: 2px solid var(--light); }
 button:hover :global(canvas) { outline: 2px solid #fff; }

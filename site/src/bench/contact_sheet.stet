@@ -4,9 +4,9 @@ import ../model/dial { Speed }
 import ../model/shot { Shot }
 import ../model/shutter { Delay, Shutter }
 
-pub view ContactSheet(shot: Shot, caption: fn(Shot) -> Text, on.choose: Delay) {
-  <div class="sheet" role="group" aria-label="The same springs at every speed">
-    <p class="legend">"The same springs at every speed"</p>
+pub view ContactSheet(title: Str, shot: Shot, caption: fn(Shot) -> Text, on.choose: Delay) {
+  <div class="sheet" role="group" aria-label={title}>
+    <p class="legend">{title}</p>
     <div class="film">
       for speed in Speed.all {
         frame = Shot { ..shot, shutter: Shutter { ..shot.shutter, delay: speed.delay } }

@@ -2,7 +2,7 @@
 // them.
 import ../model/curtain { Tension, edge_height, strip_count }
 import ../model/flash
-import ../model/shot { Shot }
+import ../model/shot { Shot, Subject }
 import ../model/shutter { Curtain }
 import ./frame
 
@@ -13,6 +13,10 @@ const cloth_height = frame.height + 2.0 * overlap
 
 // A curtain is stopped this many strips above the bottom of the film.
 const brake = F64(strip_count) + 4.0
+
+// A flash takes no time, but the room stays lit for long enough that a played shot has a frame of
+// it.
+const flash_shown_for = 200
 
 pub view Gate(shot: Shot, moment: Int) {
   live shutter = shot.shutter
@@ -25,7 +29,7 @@ pub view Gate(shot: Shot, moment: Int) {
     aria-label="The curtains, with {@open_strips} of {strip_count} strips open"
   >
     <rect class="chassis" x="-29" y="-49" width="418" height="322" rx="10"/>
-    <image href="/harbor.svg" width={frame.width} height={frame.height}/>
+    <Scene subject={shot.subject} moment={moment}/>
     <svg x={-overlap} y={-overlap} width={cloth_width} height={cloth_height}>
       <Cloth curtain={:first} edge={edge_y(@shutter.first_tension, moment)}/>
       <Cloth curtain={:second} edge={edge_y(@shutter.second_tension, moment - @shutter.delay)}/>
@@ -36,6 +40,20 @@ pub view Gate(shot: Shot, moment: Int) {
     <Spring curtain={:first} tension={@shutter.first_tension} x={-overlap}/>
     <Spring curtain={:second} tension={@shutter.second_tension} x={frame.width / 2.0 + 10.0}/>
   </svg>
+}
+
+// What the lens is looking at, at this moment.
+view Scene(subject: Subject, moment: Int) {
+  match subject {
+    :harbor => <image href="/harbor.svg" width={frame.width} height={frame.height}/>
+    :parlor(flash_at) => {
+      is_flashing = flash_at is some(fired) and fired <= moment < fired + flash_shown_for
+      <image href="/parlor.svg" width={frame.width} height={frame.height}/>
+      if not is_flashing {
+        <rect class="gloom" width={frame.width} height={frame.height}/>
+      }
+    }
+  }
 }
 
 fn edge_y(tension: Tension, since_release: Int) -> F64 {

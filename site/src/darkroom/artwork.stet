@@ -2,13 +2,16 @@
 // would otherwise draw its SVG afresh for every strip.
 import browser
 
-pub data Artwork { harbor: OffscreenCanvas }
+pub data Artwork { harbor: OffscreenCanvas, parlor: OffscreenCanvas }
 
 pub var artwork: Artwork? = none
 pub var has_failed = false
 
 task load_artwork {
-  @artwork = Artwork { harbor: await load("/harbor.svg") } catch _ {
+  @artwork = Artwork {
+    harbor: await load("/harbor.svg"),
+    parlor: await load("/parlor.svg"),
+  } catch _ {
     @has_failed = true
     return
   }

@@ -12,7 +12,12 @@ const highlight_curve = 0.4
 pub fn develop(pen: CanvasRenderingContext2D, art: Artwork, shot: Shot, moment: Int) {
   scale = F64(pen.canvas.width) / frame.width
   pen.set_transform(scale, 0, 0, scale, 0, 0)
-  pen.draw_image(art.harbor, 0, 0, frame.width, frame.height)
+  backdrop = match shot.subject {
+    :harbor => art.harbor
+    :parlor(_) => art.parlor
+  }
+
+  pen.draw_image(backdrop, 0, 0, frame.width, frame.height)
   for strip in 0..strip_count {
     if shot.shutter.state(strip, moment) == :waiting {
       // These are striped, to tell them from strips that have had their turn and got no light.

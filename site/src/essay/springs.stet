@@ -2,10 +2,10 @@
 import ../bench/bench { Bench }
 import ../bench/contact_sheet { ContactSheet }
 import ../bench/controls { Adjustments }
-import ../bench/playback { playback }
+import ../bench/playback { Position, playback }
 import ../model/curtain { Tension }
 import ../model/shot { Shot }
-import ../model/shutter { Shutter }
+import ../model/shutter { Delay, Shutter }
 import ../words
 
 table Example  | label: Str     | first: Tension | second: Tension {
@@ -15,14 +15,14 @@ table Example  | label: Str     | first: Tension | second: Tension {
   both_tired   | "Both tired"   | 75             | 75
 }
 
-fn Example.at(self, delay: shutter.Delay) -> Shutter {
+fn Example.at(self, delay: Delay) -> Shutter {
   Shutter { first_tension: @first, second_tension: @second, delay }
 }
 
 pub view SpringsLesson() {
   var shutter = Example.tired_first.at(1_000)
   live shot = Shot { shutter: @shutter, subject: :harbor }
-  live player = playback(@shot.ends_at(), :finished)
+  live player = playback(@shot.ends_at(), Position.finished)
 
   <section id="springs">
     <Introduction/>
@@ -41,6 +41,7 @@ pub view SpringsLesson() {
       </div>
       view footer() {
         <ContactSheet
+          title="The same springs at every speed"
           shot={@shot}
           caption={frame => words.short_finding(frame.shutter)}
           on.choose={@shutter.delay = value}

@@ -1,8 +1,10 @@
 // One photograph: a shutter, and what it was pointed at.
 import ./curtain { Strip }
+import ./flash
 import ./shutter { Shutter }
 
-pub type Subject = harbor
+// The parlor is dark, and has the moment of its flash, if one is fired.
+pub type Subject = harbor | parlor(flash_at: Int?)
 
 pub data Shot { shutter: Shutter, subject: Subject }
 
@@ -10,15 +12,40 @@ pub data Shot { shutter: Shutter, subject: Subject }
 const shortest_timeline = 16_000
 const timeline_step = 4_000
 
+// The parlor's own light, as a share of a correct exposure.
+const room_light = 0.08
+
+pub fn Shot.flash_at(self) -> Int? {
+  if @subject is :parlor(moment) { moment } else { none }
+}
+
+// Whether the flash has lit a strip by this moment.
+pub fn Shot.has_flashed(self, strip: Strip, moment: Int) -> Bool {
+  @flash_at() is some(fired) and fired <= moment and @shutter.state(strip, fired) == :open
+}
+
 // The last moment that's worth showing.
 pub fn Shot.ends_at(self) -> Int {
   claim result >= @shutter.closed_at()
+  claim if @flash_at() is some(fired) { result >= fired }
 
-  max(@shutter.closed_at(), shortest_timeline).round_up(timeline_step)
+  last_event = max(@shutter.closed_at(), @flash_at() else 0)
+  max(last_event, shortest_timeline).round_up(timeline_step)
 }
 
 // The light that a strip has had before this moment, where 1 is a correct exposure. The aperture is
 // taken to be set for the delay, so a healthy shutter gives 1 at every speed.
 pub fn Shot.light(self, strip: Strip, moment: Int) -> F64 {
-  F64(@shutter.exposure_by(strip, moment)) / F64(@shutter.delay)
+  if @has_flashed(strip, moment) { return 1.0 }
+  share = F64(@shutter.exposure_by(strip, moment)) / F64(@shutter.delay)
+  if @subject is :parlor(_) { room_light * share } else { share }
+}
+
+// The finished picture is lit by the flash from edge to edge exactly when that flash is called
+// safe.
+pub proof fn safe_flash_lights_it_all(shutter: Shutter, fired: Int, moment: Int) {
+  require moment >= fired
+
+  spec shot = Shot { shutter, subject: :parlor(fired) }
+  claim flash.is_safe(shutter, fired) == (every strip: Strip { shot.has_flashed(strip, moment) })
 }

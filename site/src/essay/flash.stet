@@ -1,0 +1,112 @@
+// The lesson on flash, which shows where both curtains were at one instant.
+import icons { Icon }
+import ../bench/bench { Bench }
+import ../bench/contact_sheet { ContactSheet }
+import ../bench/controls { Adjustments }
+import ../bench/playback { playback }
+import ../model/flash { contact_moment }
+import ../model/shot { Shot }
+import ../model/shutter { Shutter }
+import ../words
+
+// A flash that's fired by hand keeps its moment when the shutter is adjusted. The camera's own
+// contact follows the first curtain.
+type Trigger = unfired | by_hand(Int) | contact
+
+pub view FlashLesson() {
+  var shutter = Shutter { delay: 4_000 }
+  var trigger = Trigger.unfired
+
+  live flash_at: Int? = match @trigger {
+    :unfired => none
+    :by_hand(moment) => moment
+    :contact => contact_moment(@shutter)
+  }
+
+  live shot = Shot { shutter: @shutter, subject: :parlor(@flash_at) }
+  live player = playback(@shot.ends_at(), :at(10_000))
+
+  fn fire_by_hand() {
+    @player.pause()
+    @trigger = :by_hand(@player.moment)
+  }
+
+  fn fire_by_contact() {
+    @trigger = :contact
+    @player.seek(contact_moment(@shutter))
+  }
+
+  // Otherwise a weaker first spring would move the flash into the future, and out of the picture.
+  task keep_up_with_contact {
+    restart on @flash_at
+
+    if @trigger == :contact and not @player.is_playing { fire_by_contact() }
+  }
+
+  <section id="flash">
+    <Introduction/>
+    <Bench label="A shutter and a flash" shot={@shot} player={@player}>
+      <Verdict shutter={@shutter} flash_at={@flash_at}/>
+      <div class="actions">
+        <button class="primary" on.click={fire_by_hand()}>
+          <Icon name={icons.zap}/>"Fire the flash now"
+        </button>
+        <button on.click={fire_by_contact()}>"Let the camera time it"</button>
+      </div>
+      <Adjustments shutter={edit @shutter}/>
+      view footer() {
+        <ContactSheet
+          title="Timed by the camera, at every speed"
+          shot={Shot { shutter: @shutter, subject: :parlor(contact_moment(@shutter)) }}
+          caption={frame => words.flash_verdict(frame.shutter, contact_moment(frame.shutter))}
+          on.choose={
+            @shutter.delay = value
+            fire_by_contact()
+          }
+        />
+      }
+    </Bench>
+    <Explanation/>
+  </section>
+}
+
+view Verdict(shutter: Shutter, flash_at: Int?) {
+  <p class="finding" role="status">
+    if flash_at is some(fired) {
+      <b class={if flash.is_safe(shutter, fired) { "good" } else { "bad" }}>
+        "{words.flash_verdict(shutter, fired)}."
+      </b>
+      " {words.flash_finding(shutter, fired)}"
+    } else {
+      "The room is dark. Choose your moment, and fire."
+    }
+    " {words.flash_chance(shutter)}"
+  </p>
+}
+
+view Introduction() {
+  <div class="prose">
+    <h2>"Half a cat"</h2>
+    <p>
+      "Daylight waits for the slit to come by. A flash doesn’t. It’s over in an instant, and lights "
+      "only the strips that happen to be open just then. Here’s a dark room with my cat in it. Fire "
+      "the flash in mid-travel, and then find a speed and a moment that get all of him."
+    </p>
+  </div>
+}
+
+view Explanation() {
+  <div class="prose">
+    <p>
+      "Those black bars are the shadows of the curtains themselves. The one above is the "
+      <b class="first">"first curtain"</b>", which hasn’t left yet. The one below is the "
+      <b class="second">"second curtain"</b>", which has already arrived. Remember that for later."
+    </p>
+    <p>
+      "A flash is safe only when the entire frame is open, which shows as a green block on the graph. "
+      "The camera’s own contact fires the moment the first curtain clears the top, so the delay has "
+      "to be longer than the crossing. With healthy springs, 1/60 will do and 1/125 just won’t. That’s "
+      "why one speed on an old dial is often painted red."
+    </p>
+  </div>
+}

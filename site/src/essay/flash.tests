@@ -1,0 +1,101 @@
+import test_tabs { BrowserTab, open_tab, wait }
+import ../helpers { becomes_color, button, color, part, slider, text_of }
+
+with test_tabs
+
+const print = part("flash", ".print canvas")
+const wallpaper = (160, 190, 160)
+
+fn finding(tab: BrowserTab) -> Text { text_of(tab, "flash", ".finding") }
+
+fn fire_at(tab: BrowserTab, moment: Int) {
+  tab.type(slider("flash", "Time"), "{moment}")
+  tab.click("Fire the flash now")
+}
+
+// Whether the wallpaper at the left of the picture is lit, at a strip that's at least 29.
+fn is_lit(tab: BrowserTab, strip: Int) -> Bool {
+  color(tab, print, 5.0, 240.0 - 2.5 * (F64(strip) + 0.5)) == wallpaper
+}
+
+test "a flash in mid-travel lights just the band between the curtains" {
+  tab = open_tab("/")
+  expect finding(tab)
+    == "The room is dark. Choose your moment, and fire. With these settings, the whole frame is never open."
+  expect tab.count(part("flash", ".gloom")) == 1
+
+  // At 11,500 µs the first curtain has passed strip 86, and the second has passed strip 34.
+  fire_at(tab, 11_500)
+  expect finding(tab).starts_with(
+    "Not safe. At 11,500 µs the flash lit 52 of 96 strips. The first curtain still hid 9. The second curtain had covered 35."
+  )
+  expect tab.count(part("flash", ".gloom")) == 0
+  expect becomes_color(tab, print, 5.0, 100.0, wallpaper)
+  expect [34, 35, 86, 87].map(strip => is_lit(tab, strip)) == [false, true, true, false]
+
+  tab.type(slider("flash", "Time"), "16000")
+  expect [34, 35, 86, 87].map(strip => is_lit(tab, strip)) == [false, true, true, false]
+  tab.type(slider("flash", "Time"), "11499")
+  expect not is_lit(tab, 50)
+}
+
+test "the flash is safe from the first microsecond of the window to the last, and no longer" {
+  tab = open_tab("/")
+  tab.type(slider("flash", "Delay"), "24")
+  expect finding(tab).ends_with("The whole frame is open from 12,000 until 18,683 µs.")
+  window = part("flash", ".safe-window")
+  expect tab.attribute(window, "x") == "12000" and tab.attribute(window, "width") == "6683"
+
+  for (moment, verdict) in [
+    (11_999, "Not safe."), (12_000, "Safe."), (18_682, "Safe."), (18_683, "Not safe."),
+  ] {
+    fire_at(tab, moment)
+    expect text_of(tab, "flash", ".finding b") == verdict
+    expect tab.attribute(part("flash", ".fired"), "d") == "M {moment} 0 V 96"
+  }
+}
+
+test "firing while the shot plays freezes it at the flash" {
+  tab = open_tab("/")
+  tab.set_frame_rate(10)
+  tab.click(button("flash", "Play on"))
+  wait(500ms)
+  tab.click("Fire the flash now")
+  wait(500ms)
+  clock = text_of(tab, "flash", ".clock")
+  expect clock != "10,000 µs" and finding(tab).starts_with("Not safe. At {clock} ")
+}
+
+test "a safe flash is judged again when the shutter changes, and stays on the timeline" {
+  tab = open_tab("/")
+  tab.type(slider("flash", "Delay"), "30")
+  fire_at(tab, 30_000)
+  expect finding(tab).starts_with("Safe. At 30,000 µs the flash lit 96 of 96 strips. The whole")
+
+  tab.type(slider("flash", "Delay"), "0")
+  expect finding(tab).starts_with("Not safe. At 30,000 µs the flash lit 0 of 96 strips.")
+  expect tab.attribute(slider("flash", "Time"), "max") == "32000"
+}
+
+test "the camera's contact follows the first curtain" {
+  tab = open_tab("/")
+  tab.click("Let the camera time it")
+  expect finding(tab).starts_with("Not safe. At 12,000 µs the flash lit 56 of 96 strips.")
+
+  tab.type(slider("flash", "First spring"), "64")
+  expect text_of(tab, "flash", ".clock") == "15,000 µs"
+  expect finding(tab).starts_with("Not safe. At 15,000 µs the flash lit 16 of 96 strips.")
+  expect becomes_color(tab, print, 5.0, 1.0, wallpaper)
+}
+
+test "the contact sheet says which speeds are safe, and takes the chosen picture" {
+  tab = open_tab("/")
+  expect text_of(tab, "flash", ".sheet button")
+    == "1/1000 Not safe | 1/500 Not safe | 1/250 Not safe | 1/125 Not safe | 1/60 Safe | 1/30 Safe"
+  tab.click("1/60, Safe")
+  expect finding(tab).starts_with("Safe. At 12,000 µs")
+
+  // A first curtain that lands by 10,683 µs is in time for 1/125.
+  tab.type(slider("flash", "First spring"), "127")
+  expect tab.is_visible("1/125, Safe")
+}
