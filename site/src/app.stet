@@ -1,6 +1,7 @@
 import ./essay/flash { FlashLesson }
 import ./essay/slit { SlitLesson }
 import ./essay/springs { SpringsLesson }
+import ./essay/wheel { WheelLesson }
 
 view Page() {
   <main>
@@ -14,5 +15,6 @@ view Page() {
     <SlitLesson/>
     <SpringsLesson/>
     <FlashLesson/>
+    <WheelLesson/>
   </main>
 }

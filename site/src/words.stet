@@ -3,6 +3,7 @@ import ./model/curtain { Strip, strip_count, top_strip }
 import ./model/diagnosis { diagnose }
 import ./model/flash
 import ./model/shutter { Shutter, lets_light_in }
+import ./model/wheel { RoadSpeed }
 
 pub fn microseconds(time: Int) -> Text { "{time.with_commas()} µs" }
 
@@ -84,4 +85,28 @@ pub fn flash_chance(shutter: Shutter) -> Text {
   window =
     flash.safe_window(shutter) else return "With these settings, the whole frame is never open."
   "The whole frame is open from {window.from.with_commas()} until {microseconds(window.until)}."
+}
+
+fn direction(speed: RoadSpeed) -> Str {
+  if speed < 0 { "left" } else { "right" }
+}
+
+pub fn road_speed(speed: RoadSpeed) -> Text {
+  if speed == 0 { "standing still" } else { "{speed.abs()} km/h to the {direction(speed)}" }
+}
+
+pub fn wheel_finding(shutter: Shutter, speed: RoadSpeed) -> Text {
+  if shutter.exposure(wheel.highest_strip) == 0 {
+    return "The slit closes before it gets to the top of the wheel. Match the springs to see it all."
+  }
+
+  lean = wheel.lean(shutter, speed)
+  lag = "The top of the wheel is recorded {microseconds(lean.lag)} after the bottom."
+  if speed == 0 { return "{lag} It hasn’t moved, so it comes out round." }
+  "{lag} By then it has rolled {lean.centimeters.to_fixed(0)} cm, "
+    + "so it leans {lean.degrees.to_fixed(0)}° to the {direction(speed)}."
+}
+
+pub fn smear(shutter: Shutter, speed: RoadSpeed) -> Text {
+  "{wheel.smear_centimeters(shutter, speed).to_fixed(0)} cm blur"
 }

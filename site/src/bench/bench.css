@@ -15,6 +15,7 @@
 .beside { position: relative; }
 .below { grid-column: 1 / -1; margin-top: 0.6rem; }
 
+.timeline { display: flex; flex-direction: column; }
 .controls { display: flex; flex-direction: column; gap: 0.5rem; }
 .footer { grid-column: 1 / -1; }
 .footer:empty { display: none; }

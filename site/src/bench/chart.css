@@ -1,17 +1,18 @@
 /* The margin is half of a slider's thumb, so that the slider below lines up with the graph. */
 .chart {
   position: relative;
-  margin: 0 9px;
-  padding-bottom: 1.1rem;
+  flex: 1;
+  min-height: 7.5rem;
+  margin: 0 9px 1.1rem;
   font-size: 0.7rem;
   color: var(--bench-label);
   user-select: none;
 }
 
 .chart > svg {
-  display: block;
+  position: absolute;
   width: 100%;
-  height: 7.5rem;
+  height: 100%;
   background: #211c18;
   cursor: ew-resize;
   touch-action: pan-y;
@@ -32,8 +33,8 @@ path, polyline { fill: none; vector-effect: non-scaling-stroke; }
 .edge, .tick { position: absolute; white-space: nowrap; pointer-events: none; }
 .edge { left: 0.35rem; }
 .top { top: 0.1rem; }
-.bottom { bottom: 1.2rem; }
-.tick { bottom: 0; translate: -50%; }
+.bottom { bottom: 0.1rem; }
+.tick { top: 100%; translate: -50%; }
 
 .bolt {
   position: absolute;

@@ -2,6 +2,7 @@
 .chassis { fill: #0a0908; stroke: var(--bench-line); }
 .film-outline { fill: none; stroke: #fff; stroke-opacity: 0.3; stroke-dasharray: 3 4; }
 .gloom { fill: #05060f; fill-opacity: 0.74; }
+.ghost-wheel { opacity: 0.22; }
 .roller { fill: #8a7147; }
 .roller-shine { stroke: #dcc48e; stroke-width: 1.5; stroke-linecap: round; }
 

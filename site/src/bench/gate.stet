@@ -2,9 +2,10 @@
 // them.
 import ../model/curtain { Tension, edge_height, strip_count }
 import ../model/flash
-import ../model/shot { Shot, Subject }
+import ../model/frame
+import ../model/shot { Shot }
 import ../model/shutter { Curtain }
-import ./frame
+import ../model/wheel
 
 // The cloth is larger than the film by this much on every side.
 const overlap = 14.0
@@ -29,11 +30,14 @@ pub view Gate(shot: Shot, moment: Int) {
     aria-label="The curtains, with {@open_strips} of {strip_count} strips open"
   >
     <rect class="chassis" x="-29" y="-49" width="418" height="322" rx="10"/>
-    <Scene subject={shot.subject} moment={moment}/>
+    <Scene shot={shot} moment={moment}/>
     <svg x={-overlap} y={-overlap} width={cloth_width} height={cloth_height}>
       <Cloth curtain={:first} edge={edge_y(@shutter.first_tension, moment)}/>
       <Cloth curtain={:second} edge={edge_y(@shutter.second_tension, moment - @shutter.delay)}/>
     </svg>
+    if shot.subject is :track(speed) {
+      <Wheel class="ghost-wheel" pose={wheel.pose(@shutter, speed, F64(moment))}/>
+    }
     <rect class="film-outline" width={frame.width} height={frame.height}/>
     <Roller y={-overlap - 9.0}/>
     <Roller y={frame.height + overlap}/>
@@ -43,9 +47,13 @@ pub view Gate(shot: Shot, moment: Int) {
 }
 
 // What the lens is looking at, at this moment.
-view Scene(subject: Subject, moment: Int) {
-  match subject {
+view Scene(shot: Shot, moment: Int) {
+  match shot.subject {
     :harbor => <image href="/harbor.svg" width={frame.width} height={frame.height}/>
+    :track(speed) => {
+      <image href="/track.svg" width={frame.width} height={frame.height}/>
+      <Wheel class="wheel" pose={wheel.pose(shot.shutter, speed, F64(moment))}/>
+    }
     :parlor(flash_at) => {
       is_flashing = flash_at is some(fired) and fired <= moment < fired + flash_shown_for
       <image href="/parlor.svg" width={frame.width} height={frame.height}/>
@@ -54,6 +62,20 @@ view Scene(subject: Subject, moment: Int) {
       }
     }
   }
+}
+
+// The outer element cuts the wheel off at the edges of the film.
+view Wheel(pose: wheel.Pose, ...svg) {
+  <svg width={frame.width} height={frame.height} ...>
+    <image
+      href="/wheel.svg"
+      x={-wheel.radius}
+      y={-wheel.radius}
+      width={wheel.diameter}
+      height={wheel.diameter}
+      transform="translate({pose.x.to_fixed(1)} {wheel.hub_y}) rotate({pose.turn.to_degrees().to_fixed(1)})"
+    />
+  </svg>
 }
 
 fn edge_y(tension: Tension, since_release: Int) -> F64 {

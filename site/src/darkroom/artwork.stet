@@ -2,18 +2,34 @@
 // would otherwise draw its SVG afresh for every strip.
 import browser
 
-pub data Artwork { harbor: OffscreenCanvas, parlor: OffscreenCanvas }
+pub data Artwork {
+  harbor: OffscreenCanvas,
+  parlor: OffscreenCanvas,
+  track: OffscreenCanvas,
+  wheel: OffscreenCanvas,
+
+  // This is scratch space, as large as a scene.
+  layer: OffscreenCanvas,
+}
 
 pub var artwork: Artwork? = none
 pub var has_failed = false
 
-task load_artwork {
-  @artwork = Artwork {
-    harbor: await load("/harbor.svg"),
-    parlor: await load("/parlor.svg"),
-  } catch _ {
+task start {
+  @artwork = await load_all() catch _ {
     @has_failed = true
     return
+  }
+}
+
+fn load_all() -> Artwork {
+  harbor = await load("/harbor.svg")
+  Artwork {
+    harbor,
+    parlor: await load("/parlor.svg"),
+    track: await load("/track.svg"),
+    wheel: await load("/wheel.svg"),
+    layer: OffscreenCanvas(harbor.width, harbor.height),
   }
 }
 

@@ -1,9 +1,10 @@
 // Paints a photograph as it stands at some moment, a strip at a time.
 import browser
-import ../bench/frame
 import ../model/curtain { Strip, strip_count }
+import ../model/frame
 import ../model/shot { Shot }
 import ./artwork { Artwork }
+import ./blur
 
 // These shape the film's answer to too little light, and to too much. It forgives small errors.
 const shadow_curve = 1.6
@@ -12,12 +13,7 @@ const highlight_curve = 0.4
 pub fn develop(pen: CanvasRenderingContext2D, art: Artwork, shot: Shot, moment: Int) {
   scale = F64(pen.canvas.width) / frame.width
   pen.set_transform(scale, 0, 0, scale, 0, 0)
-  backdrop = match shot.subject {
-    :harbor => art.harbor
-    :parlor(_) => art.parlor
-  }
-
-  pen.draw_image(backdrop, 0, 0, frame.width, frame.height)
+  paint_scene(pen, art, scale, shot, moment)
   for strip in 0..strip_count {
     if shot.shutter.state(strip, moment) == :waiting {
       // These are striped, to tell them from strips that have had their turn and got no light.
@@ -25,6 +21,21 @@ pub fn develop(pen: CanvasRenderingContext2D, art: Artwork, shot: Shot, moment: 
     } else {
       expose(pen, strip, shot.light(strip, moment))
     }
+  }
+}
+
+fn paint_scene(pen: CanvasRenderingContext2D, art: Artwork, scale: F64, shot: Shot, moment: Int) {
+  backdrop = match shot.subject {
+    :harbor => art.harbor
+    :parlor(_) => art.parlor
+    :track(_) => art.track
+  }
+
+  pen.image_smoothing_quality = :high
+  pen.draw_image(backdrop, 0, 0, frame.width, frame.height)
+  if shot.subject is :track(speed) {
+    blur.paint_layer(art, scale, shot.shutter, speed, moment)
+    pen.draw_image(art.layer, 0, 0, F64(art.layer.width) / scale, F64(art.layer.height) / scale)
   }
 }
 

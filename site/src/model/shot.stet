@@ -2,9 +2,10 @@
 import ./curtain { Strip }
 import ./flash
 import ./shutter { Shutter }
+import ./wheel { RoadSpeed }
 
 // The parlor is dark, and has the moment of its flash, if one is fired.
-pub type Subject = harbor | parlor(flash_at: Int?)
+pub type Subject = harbor | parlor(flash_at: Int?) | track(RoadSpeed)
 
 pub data Shot { shutter: Shutter, subject: Subject }
 

@@ -1,6 +1,6 @@
 // The measurements that every drawing of the film shares. There are ten units to a millimeter, and
 // y runs down from the top of the picture.
-import ../model/curtain { Strip, strip_count }
+import ./curtain { Strip, strip_count }
 
 pub const width = 360.0
 pub const height = 240.0

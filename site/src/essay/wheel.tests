@@ -1,0 +1,69 @@
+import test_tabs { BrowserTab, open_tab }
+import ../helpers { becomes_color, color, part, sky, slider, text_of }
+
+with test_tabs
+
+const print = part("wheel", ".print canvas")
+
+fn finding(tab: BrowserTab) -> Text { text_of(tab, "wheel", ".finding") }
+
+// Nothing else at the track is nearly as dark as the tire.
+fn is_tire(tab: BrowserTab, x: F64, y: F64) -> Bool {
+  (red, green, blue) = color(tab, print, x, y)
+  red + green + blue < 130
+}
+
+fn open_at(speed: Int) -> BrowserTab {
+  tab = open_tab("/")
+  tab.type(slider("wheel", "Wheel"), "{speed}")
+  expect becomes_color(tab, print, 5.0, 5.0, sky)
+  tab
+}
+
+test "the wheel leans the way that it rolls" {
+  tab = open_at(180)
+  expect finding(tab)
+    == "The top of the wheel is recorded 6,407 µs after the bottom. By then it has rolled 32 cm, so it leans 21° to the right."
+
+  // At ten units a millisecond, the top of the tire is 26 units past the hub, and the bottom is 38
+  // short.
+  expect [216.0, 144.0].map(x => is_tire(tab, x, 53.75)) == [true, false]
+  expect [216.0, 144.0].map(x => is_tire(tab, x, 216.25)) == [false, true]
+
+  tab.type(slider("wheel", "Wheel"), "-180")
+  expect finding(tab).ends_with("so it leans 21° to the left.")
+  expect [216.0, 144.0].map(x => is_tire(tab, x, 53.75)) == [false, true]
+}
+
+test "a wheel that stands still comes out round" {
+  tab = open_at(0)
+  expect finding(tab).ends_with("It hasn’t moved, so it comes out round.")
+  expect [(180.0, 53.0), (180.0, 217.0), (98.0, 135.0), (262.0, 135.0)].all(
+    ((x, y)) => is_tire(tab, x, y)
+  )
+  expect not is_tire(tab, 216.0, 53.75)
+}
+
+test "inside the camera, the wheel is where it is at that moment" {
+  tab = open_at(180)
+  tab.type(slider("wheel", "Time"), "9638")
+  expect tab.attribute(part("wheel", ".wheel image"), "transform")
+    == "translate(190.0 135) rotate(6.7)"
+}
+
+test "tired springs add to the lean, unless the slit closes" {
+  tab = open_at(180)
+  tab.type(slider("wheel", "First spring"), "64")
+  expect finding(tab).starts_with("The slit closes before it gets to the top of the wheel.")
+  tab.type(slider("wheel", "Second spring"), "64")
+  expect finding(tab).ends_with("it has rolled 40 cm, so it leans 25° to the right.")
+}
+
+test "a slower speed blurs the wheel without straightening it" {
+  tab = open_at(180)
+  expect text_of(tab, "wheel", ".sheet span span")
+    == "5 cm blur | 10 cm blur | 20 cm blur | 40 cm blur | 80 cm blur | 160 cm blur"
+  tab.click("1/30, 160 cm blur")
+  expect finding(tab).ends_with("so it leans 21° to the right.")
+  expect not is_tire(tab, 216.0, 53.75) and color(tab, print, 216.0, 53.75) != sky
+}
