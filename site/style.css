@@ -99,6 +99,7 @@ input[type="range"] { --ring: var(--thumb, #efe7d8); }
 /* What a bench has to say. It keeps room for its longest text, so the sliders under it hold still. */
 .finding {
   min-height: 5.1rem;
+  margin: 0;
   padding: 0.45rem 0.85rem;
   align-content: center;
   border-radius: 8px;

@@ -1,4 +1,5 @@
 import ./essay/flash { FlashLesson }
+import ./essay/mystery { MysteryLesson }
 import ./essay/slit { SlitLesson }
 import ./essay/springs { SpringsLesson }
 import ./essay/wheel { WheelLesson }
@@ -16,5 +17,6 @@ view Page() {
     <SpringsLesson/>
     <FlashLesson/>
     <WheelLesson/>
+    <MysteryLesson/>
   </main>
 }

@@ -3,7 +3,7 @@
 .so-far { fill: var(--light); fill-opacity: 0.85; }
 .correct { stroke: #fff; stroke-opacity: 0.6; stroke-dasharray: 3 3; vector-effect: non-scaling-stroke; }
 
-.reading { font-size: 0.85rem; font-variant-numeric: tabular-nums; color: var(--bench-label); }
+.reading { margin: 0; font-size: 0.85rem; font-variant-numeric: tabular-nums; color: var(--bench-label); }
 .reading b { color: #efe7d8; }
 .reading span, .reading b { white-space: nowrap; }
 .reading .first { color: var(--first); }

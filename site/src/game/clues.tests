@@ -1,0 +1,18 @@
+const tired_second = Mystery { scene: :harbor, culprit: :second, fault: :tired, drift: 20 }
+const tired_first = Mystery { scene: :parlor, culprit: :first, fault: :tired, drift: 20 }
+const tight_second = Mystery { scene: :parlor, culprit: :second, fault: :overwound, drift: 20 }
+
+expect solution(tired_second)
+  == "The second curtain’s spring is tired, at 80%. The slit widened, and the top strip got 2,416 µs in place of 1,000."
+
+// At 80% the first curtain has gone 55.6 strips in place of 69.4.
+expect solution(tired_first)
+  == "The first curtain’s spring is tired, at 80%. It makes the top edge of the band, which is 14 strips too low."
+
+// At 120% the second curtain has gone 53.3 strips in place of 44.4.
+expect solution(tight_second)
+  == "The second curtain’s spring is overwound, at 120%. It makes the bottom edge of the band, which is 9 strips too high."
+
+expect describe(tired_second.shot()) == "paler toward the top"
+expect describe(tired_second.healthy_shot()) == "evenly lit"
+expect describe(tired_first.shot()) == "lit from strip 41 up to strip 51"

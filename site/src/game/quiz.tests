@@ -1,0 +1,98 @@
+import test_tabs { BrowserTab, becomes_true, css, open_tab }
+import ../helpers { color, part, text_of }
+
+with test_tabs
+
+const spoiled = css(".spoiled canvas")
+const healthy = css(".healthy canvas")
+
+// Works out the answer as a reader would, from the pixels of the two pictures alone.
+pub fn deduce(tab: BrowserTab) -> Curtain {
+  expect becomes_true(10s, () => color(tab, healthy, 5.0, 100.0) != helpers.black)
+  if tab.count(css(".marks")) == 0 {
+    is_darker = color(tab, spoiled, 5.0, 5.0).1 < color(tab, healthy, 5.0, 5.0).1
+    return if is_darker { :first } else { :second }
+  }
+
+  // The healthy band's top edge is at 77.5, so look just above and below that.
+  is_same = [72.0, 83.0].all(y => (color(tab, spoiled, 5.0, y).1 > 100) == (y > 77.5))
+  if is_same { :second } else { :first }
+}
+
+pub fn answer(tab: BrowserTab, curtain: Curtain) { tab.click("The {curtain.name} curtain") }
+
+fn other(curtain: Curtain) -> Curtain {
+  if curtain == :first { :second } else { :first }
+}
+
+test "a reader who goes by the pictures solves every frame, roll after roll" {
+  set_time_limit(120s)
+  tab = open_tab("/")
+  for _ in 0..3 {
+    for frame in 1..=4 {
+      expect text_of(tab, "mystery", "#frame-title") == "Frame {frame} of 4"
+      culprit = deduce(tab)
+      answer(tab, culprit)
+      expect text_of(tab, "mystery", ".solution").starts_with("Right. The {culprit.name} curtain’s")
+      if frame < 4 { tab.click("Next frame") }
+    }
+
+    expect text_of(tab, "mystery", ".score").starts_with("You solved 4 of 4. Come by")
+    tab.click("Load a new roll")
+    expect text_of(tab, "mystery", ".tally li") == "1 | 2 | 3 | 4"
+  }
+}
+
+test "a wrong guess is explained and counted, and can't be taken back" {
+  tab = open_tab("/")
+  culprit = deduce(tab)
+  expect not tab.is_visible("Next frame") and tab.count(css(".solution")) == 0
+  answer(tab, other(culprit))
+  expect text_of(tab, "mystery", ".solution")
+    .starts_with("Not this time. The {culprit.name} curtain’s")
+  expect tab.is_disabled("The {culprit.name} curtain")
+
+  for _ in 0..3 {
+    tab.click("Next frame")
+    answer(tab, deduce(tab))
+  }
+
+  expect text_of(tab, "mystery", ".score") == "You solved 3 of 4. There’s plenty more film."
+  expect tab.name_of(css(".tally li:first-child span")) == "Wrong"
+  expect tab.count(css(".tally .good")) == 3
+}
+
+test "a double click answers only one frame, and winds on only one" {
+  tab = open_tab("/")
+  tab.double_click("The first curtain")
+  expect tab.is_visible("Frame 1 of 4")
+  tab.double_click("Next frame")
+  expect tab.is_visible("Frame 2 of 4") and tab.is_enabled("The first curtain")
+  expect tab.count(css("details[open]")) == 0
+}
+
+test "the focus follows the game for someone on a keyboard" {
+  tab = open_tab("/")
+  tab.press_in("The second curtain", "enter")
+  expect tab.is_focused("Next frame")
+  tab.press("enter")
+  expect tab.is_visible("Frame 2 of 4") and tab.is_focused(css("#frame-title"))
+  tab.press("tab")
+  expect tab.is_focused("The first curtain")
+}
+
+test "a flash frame has marks at the edges of the healthy band, and a hint of its own" {
+  tab = open_tab("/")
+  for _ in 0..2 {
+    tab.click("The first curtain")
+    tab.click("Next frame")
+  }
+
+  picture = tab.bounding_box(spoiled)
+  marks = tab.bounding_box(css(".spoiled .marks"))
+  expect ((marks.y - picture.y) / picture.height * 96.0).round() == 31.0
+  expect (marks.height / picture.height * 96.0).round() == 25.0
+
+  tab.click("Give me a hint")
+  expect tab.has_text(part("mystery", "details"), "Which one is off its mark?")
+}
