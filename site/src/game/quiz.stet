@@ -4,8 +4,9 @@ import ../model/roll { Roll }
 import ../model/shutter { Curtain }
 import ./clues
 import ./light_table { LightTable }
+import ./repair { Repair }
 
-pub var roll = fresh_roll()
+var roll = fresh_roll()
 
 fn fresh_roll() -> Roll { Roll(Random.below(1_000_000_000)) }
 
@@ -51,6 +52,7 @@ pub view Quiz() {
       }
     </div>
   </div>
+  if @guess is not none { <Repair mystery={@mystery}/> }
 }
 
 view Solution() {

@@ -1,5 +1,5 @@
 import test_tabs { BrowserTab, becomes_true, css, open_tab }
-import ../helpers { color, part, text_of }
+import ../helpers { color, part, slider, text_of }
 
 with test_tabs
 
@@ -7,7 +7,7 @@ const spoiled = css(".spoiled canvas")
 const healthy = css(".healthy canvas")
 
 // Works out the answer as a reader would, from the pixels of the two pictures alone.
-pub fn deduce(tab: BrowserTab) -> Curtain {
+fn deduce(tab: BrowserTab) -> Curtain {
   expect becomes_true(10s, () => color(tab, healthy, 5.0, 100.0) != helpers.black)
   if tab.count(css(".marks")) == 0 {
     is_darker = color(tab, spoiled, 5.0, 5.0).1 < color(tab, healthy, 5.0, 5.0).1
@@ -19,7 +19,7 @@ pub fn deduce(tab: BrowserTab) -> Curtain {
   if is_same { :second } else { :first }
 }
 
-pub fn answer(tab: BrowserTab, curtain: Curtain) { tab.click("The {curtain.name} curtain") }
+fn answer(tab: BrowserTab, curtain: Curtain) { tab.click("The {curtain.name} curtain") }
 
 fn other(curtain: Curtain) -> Curtain {
   if curtain == :first { :second } else { :first }
@@ -95,4 +95,40 @@ test "a flash frame has marks at the edges of the healthy band, and a hint of it
 
   tab.click("Give me a hint")
   expect tab.has_text(part("mystery", "details"), "Which one is off its mark?")
+}
+
+// The colors down the left of a picture, at the middle of every eighth strip.
+fn colors(tab: BrowserTab, canvas: Str) -> List<(Int, Int, Int)> {
+  List.filled_by(12, i => color(tab, canvas, 5.0, 1.25 + 20.0 * F64(i)))
+}
+
+test "each mystery's camera takes that very picture on the bench, until it's mended" {
+  set_time_limit(120s)
+  tab = open_tab("/")
+  on_bench = part("mystery", ".print canvas")
+  for frame in 1..=4 {
+    expect tab.count(on_bench) == 0
+    culprit = deduce(tab)
+    answer(tab, culprit)
+    expect colors(tab, on_bench) == colors(tab, spoiled)
+    expect colors(tab, on_bench) != colors(tab, healthy)
+    expect not tab.has_text(part("mystery", ".finding"), "Mended.")
+
+    tab.type(
+      slider("mystery", if culprit == :first { "First spring" } else { "Second spring" }),
+      "100",
+    )
+    expect tab.has_text(part("mystery", ".finding"), "Mended.")
+    expect colors(tab, on_bench) == colors(tab, healthy)
+    expect colors(tab, on_bench) != colors(tab, spoiled)
+    if frame < 4 { tab.click("Next frame") }
+  }
+}
+
+test "tiring the good spring to match the bad one isn't called a repair" {
+  tab = open_tab("/")
+  answer(tab, :first)
+  for spring in ["First spring", "Second spring"] { tab.type(slider("mystery", spring), "85") }
+  expect text_of(tab, "mystery", ".finding")
+    == "An even picture. Every strip gets exactly 1,000 µs. But now both springs are off their factory tension."
 }
