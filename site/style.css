@@ -26,8 +26,10 @@ body {
 main {
   max-width: 70rem;
   margin: 0 auto;
-  padding: 2rem 1.25rem 5rem;
+  padding: 1.5rem 1.25rem 3rem;
 }
+
+section { scroll-margin-top: 2rem; }
 
 h1, h2 {
   font-family: var(--font-heading);
@@ -37,20 +39,25 @@ h1, h2 {
 .masthead {
   display: grid;
   grid-template-columns: auto 1fr;
-  gap: 0.5rem 2.5rem;
+  gap: 0.3rem 2.5rem;
   align-items: center;
   margin-bottom: 1.25rem;
 
   h1 {
+    grid-row: span 2;
+    margin: 0;
     font-size: clamp(2.2rem, 5vw, 3.5rem);
     line-height: 1;
     letter-spacing: -0.02em;
   }
 
   p {
+    margin: 0;
     font: italic 1.15rem/1.35 var(--font-heading);
     color: var(--faint-ink);
   }
+
+  nav { display: flex; flex-wrap: wrap; gap: 0.2rem 1.1rem; font-size: 0.85rem; }
 }
 
 .prose {
@@ -70,6 +77,19 @@ h1, h2 {
   .second { color: light-dark(#ad3f17, var(--second)); }
 }
 
+.ticket {
+  display: block;
+  margin: 1.5rem 0;
+  padding: 0.4rem 1.4rem;
+  border: 1px dashed var(--faint-ink);
+  background: light-dark(#fffaf0, #2b251f);
+
+  dt { margin-top: 0.9rem; font: inherit; font-weight: 600; color: inherit; }
+  dd { margin: 0 0 0.9rem; font: inherit; color: var(--faint-ink); }
+}
+
+.small-print { font-size: 0.95rem; color: var(--faint-ink); }
+
 /* The small heading over each part of a bench. */
 .legend {
   margin: 0 0 0.45rem;
@@ -77,12 +97,6 @@ h1, h2 {
   letter-spacing: 0.1em;
   text-transform: uppercase;
   color: var(--bench-label);
-}
-
-@media (width < 48rem) {
-  main { padding: 1.5rem 0.6rem 3rem; }
-  .masthead { grid-template-columns: 1fr; padding-inline: 0.5rem; }
-  .prose { padding-inline: 0.5rem; font-size: 1.12rem; }
 }
 
 .bench {
@@ -126,3 +140,14 @@ input[type="range"] { --ring: var(--thumb, #efe7d8); }
 
 .good { color: var(--safe); }
 .bad { color: #ff8f8f; }
+
+@media (width < 60rem) {
+  .masthead { grid-template-columns: 1fr; }
+}
+
+@media (width < 48rem) {
+  main { padding: 1.5rem 0.6rem 3rem; }
+  .masthead { padding-inline: 0.5rem; }
+  .bench { padding: 0.9rem 0.75rem; }
+  .prose { padding-inline: 0.5rem; font-size: 1.12rem; }
+}

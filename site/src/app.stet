@@ -1,3 +1,4 @@
+import ./essay/closing { Closing }
 import ./essay/flash { FlashLesson }
 import ./essay/mystery { MysteryLesson }
 import ./essay/slit { SlitLesson }
@@ -12,11 +13,18 @@ view Page() {
         "A few milliseconds inside an old camera, where two racing curtains cause dark edges, "
         "half-lit flash pictures and leaning wheels. Drag through time to watch."
       </p>
+      <nav aria-label="Chapters">
+        <a href="#springs">"Dark edges"</a>
+        <a href="#flash">"Half a cat"</a>
+        <a href="#wheel">"The leaning wheel"</a>
+        <a href="#mystery">"Your turn"</a>
+      </nav>
     </header>
     <SlitLesson/>
     <SpringsLesson/>
     <FlashLesson/>
     <WheelLesson/>
     <MysteryLesson/>
+    <Closing/>
   </main>
 }

@@ -29,5 +29,5 @@
 }
 
 @media (width < 48rem) {
-  .bench { grid-template-columns: minmax(0, 1fr); padding: 0.9rem 0.75rem; }
+  .bench { grid-template-columns: minmax(0, 1fr); }
 }

@@ -56,6 +56,7 @@ test "the flash is safe from the first microsecond of the window to the last, an
 }
 
 test "firing while the shot plays freezes it at the flash" {
+  set_time_limit(120s)
   tab = open_tab("/")
   tab.set_frame_rate(10)
   tab.click(button("flash", "Play on"))

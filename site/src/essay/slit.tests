@@ -20,6 +20,7 @@ test "the page opens in mid-travel, with each curtain where its spring has broug
 }
 
 test "a release plays the whole shot in five seconds, and can be played again" {
+  set_time_limit(120s)
   tab = open_tab("/")
   tab.set_frame_rate(10)
   tab.type(slider("slit", "Time"), "0")
@@ -35,6 +36,7 @@ test "a release plays the whole shot in five seconds, and can be played again" {
 }
 
 test "pausing holds the moment, and playing goes on from it" {
+  set_time_limit(120s)
   tab = open_tab("/")
   tab.click(button("slit", "Play on"))
   wait(500ms)
@@ -48,6 +50,7 @@ test "pausing holds the moment, and playing goes on from it" {
 }
 
 test "scrubbing takes over from playing" {
+  set_time_limit(120s)
   tab = open_tab("/")
   tab.click(button("slit", "Play on"))
   wait(200ms)

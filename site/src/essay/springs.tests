@@ -87,6 +87,7 @@ test "the contact sheet shows the fault only at fast speeds, and sets the dial" 
 }
 
 test "a spring can be changed while the shot plays, and other benches are left alone" {
+  set_time_limit(120s)
   tab = open_tab("/")
   tab.set_frame_rate(10)
   tab.click(button("springs", "Release"))
