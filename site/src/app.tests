@@ -27,3 +27,10 @@ test "nothing breaks under random use" {
   tab.set_frame_rate(4)
   tab.run_random_steps(60)
 }
+
+test "on a phone, the curtains and the time slider are on the screen together" {
+  tab = open_tab("/")
+  tab.resize(390, 660)
+  slider = tab.bounding_box(css("#slit .time"))
+  expect slider.y + slider.height - tab.bounding_box(css("#slit .gate")).y < 660.0
+}

@@ -8,7 +8,7 @@ pub fn button(lesson: Str, label: Str) -> Text { css("#{lesson} button", text: l
 pub fn slider(lesson: Str, label: Str) -> Text { part(lesson, "input[aria-label='{label}']") }
 
 pub fn text_of(tab: BrowserTab, lesson: Str, selector: Str) -> Text {
-  tab.texts(part(lesson, selector)).join(" | ")
+  tab.texts(part(lesson, selector)).join(" | ").replace("\u{a0}", " ")
 }
 
 // The color of a picture at a point, in the frame's units of 360 by 240.

@@ -5,7 +5,8 @@ import ./model/flash
 import ./model/shutter { Shutter, lets_light_in }
 import ./model/wheel { RoadSpeed }
 
-pub fn microseconds(time: Int) -> Text { "{time.with_commas()} µs" }
+// The space is one that never ends a line.
+pub fn microseconds(time: Int) -> Text { "{time.with_commas()}\u{a0}µs" }
 
 fn strips(count: Int) -> Text { count.with_noun("strip", "strips") }
 

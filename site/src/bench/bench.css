@@ -28,6 +28,8 @@
   color: var(--light);
 }
 
-@media (width < 48rem) {
-  .bench { grid-template-columns: minmax(0, 1fr); }
+/* On a phone the curtains, the picture and the time slider all have to fit on one screen. */
+@media (width < 44rem) {
+  .bench { grid-template-columns: minmax(0, 1fr); gap: 0.6rem; }
+  .inside { justify-self: center; width: min(100%, max(13rem, 32svh)); text-align: center; }
 }

@@ -9,6 +9,8 @@
   user-select: none;
 }
 
+@media (width < 44rem) { .chart { min-height: 4.5rem; } }
+
 .chart > svg {
   position: absolute;
   width: 100%;

@@ -15,5 +15,6 @@
 .ribbon { stroke: var(--edge); stroke-opacity: 0.55; stroke-width: 4; }
 
 text { fill: var(--edge); font-size: 11px; font-weight: 600; }
+@media (width < 44rem) { text { font-size: 14px; } }
 .curtain text { text-anchor: middle; text-transform: uppercase; letter-spacing: 0.18em; }
 .spring path { fill: none; stroke: var(--edge); stroke-width: 1.3; stroke-linejoin: round; }

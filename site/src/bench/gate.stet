@@ -106,7 +106,7 @@ view Roller(y: F64) {
 view Spring(curtain: Curtain, tension: Tension, x: F64) {
   <g class="spring {curtain.name}" transform="translate({x} -36)">
     <path d={coil(tension)}/>
-    <text x="152" y="4">"{tension}%"</text>
+    <text x="150" y="4">"{tension}%"</text>
   </g>
 }
 

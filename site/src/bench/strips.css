@@ -1,7 +1,7 @@
 .bars { position: absolute; inset: 0; width: 100%; height: 100%; background: #211c18; }
 .in-all { fill: var(--light); fill-opacity: 0.16; }
 .so-far { fill: var(--light); fill-opacity: 0.85; }
-.correct { stroke: #fff; stroke-opacity: 0.6; stroke-dasharray: 3 3; vector-effect: non-scaling-stroke; }
+.correct { stroke: #7d7164; stroke-width: 1.5; stroke-dasharray: 3 3; vector-effect: non-scaling-stroke; }
 
 .reading { margin: 0; font-size: 0.85rem; font-variant-numeric: tabular-nums; color: var(--bench-label); }
 .reading b { color: #efe7d8; }

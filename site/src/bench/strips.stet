@@ -3,20 +3,21 @@ import ../model/curtain { Strip, strip_count, top_strip }
 import ../model/shutter { Shutter }
 import ../words { microseconds }
 
-// The bars have room for this many times the delay, and a longer one runs off the edge.
-const room = 2
-
 pub view ExposureBars(shutter: Shutter, moment: Int) {
+  live in_all = shutter.exposures()
+
+  // A correct exposure is halfway across, unless the longest bar needs more room.
+  live room = max(2 * shutter.delay, @in_all.max() else 0)
   live so_far = List.filled_by(strip_count, strip => shutter.exposure_by(strip, moment))
 
   <svg
     class="bars"
-    viewBox="0 0 {room * shutter.delay} {strip_count}"
+    viewBox="0 0 {@room} {strip_count}"
     preserveAspectRatio="none"
     role="img"
     aria-label="A bar for each strip’s exposure"
   >
-    <path class="in-all" d={outline(shutter.exposures())}/>
+    <path class="in-all" d={outline(@in_all)}/>
     <path class="so-far" d={outline(@so_far)}/>
     <path class="correct" d="M {shutter.delay} 0 V {strip_count}"/>
   </svg>

@@ -8,7 +8,7 @@ import ./blur
 
 // These shape the film's answer to too little light, and to too much. It forgives small errors.
 const shadow_curve = 1.6
-const highlight_curve = 0.4
+const highlight_curve = 2.2
 
 pub fn develop(pen: CanvasRenderingContext2D, art: Artwork, shot: Shot, moment: Int) {
   scale = F64(pen.canvas.width) / frame.width
@@ -44,11 +44,11 @@ fn expose(pen: CanvasRenderingContext2D, strip: Strip, light: F64) {
   if light < 1.0 {
     fill_strip(pen, strip, "rgb(0 0 0 / {(1.0 - light).pow(shadow_curve)})")
   } else if light > 1.0 {
-    excess = 1.0 - light.pow(-highlight_curve)
-    pen.global_composite_operation = :color_dodge
-    fill_strip(pen, strip, "hsl(0 0% {100.0 * excess}%)")
-    pen.global_composite_operation = :source_over
-    fill_strip(pen, strip, "rgb(255 250 240 / {excess})")
+    fill_strip(
+      pen,
+      strip,
+      "rgb(255 252 244 / {(1.0 - 1.0 / (light * light)).pow(highlight_curve)})",
+    )
   }
 }
 

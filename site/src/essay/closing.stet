@@ -9,9 +9,13 @@ pub view Closing() {
     </p>
     <dl class="ticket">
       <dt>"One edge is dark, at fast speeds only"</dt>
-      <dd>"The "<b class="first">"first curtain"</b>" is slow, or the second is wound too tight."</dd>
+      <dd>
+        "The "<b class="first">"first curtain"</b>" is slow, or the second is wound too tight."
+      </dd>
       <dt>"One edge is pale, at fast speeds only"</dt>
-      <dd>"The "<b class="second">"second curtain"</b>" is slow, or the first is wound too tight."</dd>
+      <dd>
+        "The "<b class="second">"second curtain"</b>" is slow, or the first is wound too tight."
+      </dd>
       <dt>"A hard black bar across a flash picture"</dt>
       <dd>"Probably nothing’s broken. Choose a slower speed."</dd>
       <dt>"Things that move come out leaning"</dt>

@@ -99,8 +99,9 @@ view Explanation() {
   <div class="prose">
     <p>
       "Those black bars are the shadows of the curtains themselves. The one above is the "
-      <b class="first">"first curtain"</b>", which hasn’t left yet. The one below is the "
-      <b class="second">"second curtain"</b>", which has already arrived. Remember that for later."
+      <b class="first">"first curtain"</b>", which is still in the way. The one below is the "
+      <b class="second">"second curtain"</b>", which has already arrived. The strips under them "
+      "still get their full time, but only of a dark room. Remember which is which, for later."
     </p>
     <p>
       "A flash is safe only when the entire frame is open, which shows as a green block on the graph. "

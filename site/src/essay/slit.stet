@@ -39,6 +39,10 @@ pub view SlitLesson() {
       <p>
         "So think of the film as {strip_count} thin strips, each with its own stopwatch. It starts "
         "when the strip is uncovered and stops when it’s covered. Click the picture to read one. "
+        "On the graph it’s the white line from one curtain to the other, and the bars beside the "
+        "picture show all {strip_count} at once."
+      </p>
+      <p>
         "The slit widens as the curtains gather speed, but it also passes more quickly, and every "
         "stopwatch shows the same time. That holds for as long as the two springs agree."
       </p>

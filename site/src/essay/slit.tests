@@ -92,7 +92,7 @@ test "a longer delay holds the second curtain back, and a finished shot stays fi
   tab.type(slider("slit", "Time"), "16000")
   tab.type(slider("slit", "Delay"), "30")
   expect text_of(tab, "slit", ".figure") == "32,000 µs · 1/30 s"
-  expect clock(tab) == "44,000 µs"
+  expect clock(tab) == "44,000 µs" and now(tab) == 44_000
   expect text_of(tab, "slit", ".tick") == "0 ms | 8 ms | 16 ms | 24 ms | 32 ms | 40 ms"
 
   tab.type(slider("slit", "Time"), "30000")

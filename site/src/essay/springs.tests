@@ -31,6 +31,7 @@ test "a tired second spring washes out the top, and two tired springs do no harm
   expect finding(tab)
     == "A washed-out edge: the second curtain is falling behind. The top strip gets 2,416 µs in place of 1,000."
   expect text_of(tab, "springs", ".spring") == "100% | 80%"
+  expect tab.attribute(part("springs", ".bars"), "viewBox") == "0 0 2416 96"
   expect color(tab, print, 5.0, 1.25).0 > color(tab, print, 5.0, 120.0).0 > sky.0
 
   tab.type(slider("springs", "First spring"), "80")

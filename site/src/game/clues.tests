@@ -3,7 +3,7 @@ const tired_first = Mystery { scene: :parlor, culprit: :first, fault: :tired, dr
 const tight_second = Mystery { scene: :parlor, culprit: :second, fault: :overwound, drift: 20 }
 
 expect solution(tired_second)
-  == "The second curtain’s spring is tired, at 80%. The slit widened, and the top strip got 2,416 µs in place of 1,000."
+  == "The second curtain’s spring is tired, at 80%. The slit widened, and the top strip got 2,416\u{a0}µs in place of 1,000."
 
 // At 80% the first curtain has gone 55.6 strips in place of 69.4.
 expect solution(tired_first)

@@ -8,7 +8,11 @@ import ./clues
 
 pub view LightTable(mystery: Mystery) {
   live healthy = mystery.healthy_shot()
-  live marks: Band? = if mystery.scene == :parlor { flash.band(@healthy.shutter, test_flash_at) } else { none }
+  live marks: Band? = if mystery.scene == :parlor {
+    flash.band(@healthy.shutter, test_flash_at)
+  } else {
+    none
+  }
 
   <div class="slides">
     <Slide class="spoiled" title="The mystery frame" shot={mystery.shot()} marks={@marks}/>
@@ -23,7 +27,11 @@ view Slide(title: Str, shot: Shot, marks: Band?, ...figure) {
     <div class="picture">
       <Photograph shot={shot} moment={shot.ends_at()} label="{title}: {clues.describe(shot)}"/>
       if marks is some(band) {
-        <div class="marks" style.top="{percent(band.behind_first)}%" style.bottom="{percent(band.behind_second)}%"></div>
+        <div
+          class="marks"
+          style.top="{percent(band.behind_first)}%"
+          style.bottom="{percent(band.behind_second)}%"
+        ></div>
       }
     </div>
   </figure>

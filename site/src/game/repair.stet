@@ -14,12 +14,18 @@ pub view Repair(mystery: Mystery) {
   live player = playback(@shot.ends_at(), Position.finished)
 
   <div class="prose">
-    <p>"Here’s that camera with its back off. Release it to see the frame spoiled again, or mend it yourself."</p>
+    <p>
+      "Here’s that camera with its back off. Release it to see the frame spoiled again, or mend it yourself."
+    </p>
   </div>
   <Bench label="The mystery camera" shot={@shot} player={@player}>
     <p class="finding" role="status">
       if is_as_new(@shutter) { <b class="good">"Mended. "</b> }
-      if @shot.flash_at() is some(fired) { {words.flash_finding(@shutter, fired)} } else { {words.finding(@shutter)} }
+      if @shot.flash_at() is some(fired) {
+        {words.flash_finding(@shutter, fired)}
+      } else {
+        {words.finding(@shutter)}
+      }
       if @shutter.first_tension == @shutter.second_tension and not is_as_new(@shutter) {
         " But now both springs are off their factory tension."
       }
