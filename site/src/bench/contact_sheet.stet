@@ -21,6 +21,7 @@ pub view ContactSheet(title: Str, shot: Shot, caption: fn(Shot) -> Text, on.choo
             moment={frame.ends_at()}
             label="At {speed.mark}"
             strip_pixels={2}
+            patience={patience(speed)}
           />
           <span><b>{speed.mark}</b>" "<span>{caption(frame)}</span></span>
         </button>
@@ -28,3 +29,7 @@ pub view ContactSheet(title: Str, shot: Shot, caption: fn(Shot) -> Text, on.choo
     </div>
   </div>
 }
+
+// Six blurred wheels are too slow to paint at every step of a slider. So the frames wait for it to
+// rest, and then take turns.
+fn patience(speed: Speed) -> Duration { 80ms + 20ms * Int(speed) }

@@ -85,6 +85,7 @@ test "the contact sheet shows the fault only at fast speeds, and sets the dial" 
   tab.click(button("springs", "Both tired"))
   expect finding(tab) == "An even picture. Every strip gets exactly 32,000 µs."
   expect sheet(tab).all(caption => caption.ends_with(" even"))
+  expect becomes_color(tab, part("springs", "canvas[aria-label='At 1/500']"), 5.0, 1.0, sky)
 }
 
 test "a spring can be changed while the shot plays, and other benches are left alone" {

@@ -57,7 +57,7 @@ view Explanation() {
   <div class="prose">
     <p>
       "The poles stay upright, because they stayed put. The spokes bend, because the wheel turned "
-      "as well. Send it the other way and it leans the other way. Tire both springs and it leans "
+      "as well. Send it the other way and it leans the other way. Weaken both springs and it leans "
       "further, since the slit takes longer to climb. A longer delay doesn’t straighten it, but "
       "only hides the lean in a blur."
     </p>

@@ -1,4 +1,4 @@
-import test_tabs { BrowserTab, becomes_true, css, open_tab }
+import test_tabs { BrowserTab, TestColor, becomes_true, css, open_tab }
 import ../helpers { color, part, slider, text_of }
 
 with test_tabs
@@ -98,8 +98,9 @@ test "a flash frame has marks at the edges of the healthy band, and a hint of it
 }
 
 // The colors down the left of a picture, at the middle of every eighth strip.
-fn colors(tab: BrowserTab, canvas: Str) -> List<(Int, Int, Int)> {
-  List.filled_by(12, i => color(tab, canvas, 5.0, 1.25 + 20.0 * F64(i)))
+fn colors(tab: BrowserTab, canvas: Str) -> List<TestColor> {
+  height = tab.bounding_box(canvas).height
+  List.filled_by(12, i => tab.color_at(canvas, 7.0, height * (8.0 * F64(i) + 0.5) / 96.0))
 }
 
 test "each mystery's camera takes that very picture on the bench, until it's mended" {
@@ -110,8 +111,8 @@ test "each mystery's camera takes that very picture on the bench, until it's men
     expect tab.count(on_bench) == 0
     culprit = deduce(tab)
     answer(tab, culprit)
-    expect colors(tab, on_bench) == colors(tab, spoiled)
-    expect colors(tab, on_bench) != colors(tab, healthy)
+    (bad, good) = (colors(tab, spoiled), colors(tab, healthy))
+    expect bad != good and colors(tab, on_bench) == bad
     expect not tab.has_text(part("mystery", ".finding"), "Mended.")
 
     tab.type(
@@ -119,8 +120,7 @@ test "each mystery's camera takes that very picture on the bench, until it's men
       "100",
     )
     expect tab.has_text(part("mystery", ".finding"), "Mended.")
-    expect colors(tab, on_bench) == colors(tab, healthy)
-    expect colors(tab, on_bench) != colors(tab, spoiled)
+    expect colors(tab, on_bench) == good and colors(tab, spoiled) == bad
     if frame < 4 { tab.click("Next frame") }
   }
 }
