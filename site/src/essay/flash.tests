@@ -51,6 +51,7 @@ test "the flash is safe from the first microsecond of the window to the last, an
   ] {
     fire_at(tab, moment)
     expect text_of(tab, "flash", ".finding b") == verdict
+    expect tab.is_visible(part("flash", ".finding .good")) == (verdict == "Safe.")
     expect tab.attribute(part("flash", ".fired"), "d") == "M {moment} 0 V 96"
   }
 }

@@ -57,6 +57,7 @@ test "scrubbing takes over from playing" {
   tab.type(slider("slit", "Time"), "4321")
   wait(200ms)
   expect clock(tab) == "4,321 µs"
+  expect tab.attribute(part("slit", ".now"), "d") == "M 4321 0 V 96"
 }
 
 test "the arrow keys step through time, and stop at its ends" {

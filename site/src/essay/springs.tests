@@ -32,6 +32,7 @@ test "a tired second spring washes out the top, and two tired springs do no harm
     == "A washed-out edge: the second curtain is falling behind. The top strip gets 2,416 µs in place of 1,000."
   expect text_of(tab, "springs", ".spring") == "100% | 80%"
   expect tab.attribute(part("springs", ".bars"), "viewBox") == "0 0 2416 96"
+  expect tab.attribute(part("springs", ".correct"), "d") == "M 1000 0 V 96"
   expect color(tab, print, 5.0, 1.25).0 > color(tab, print, 5.0, 120.0).0 > sky.0
 
   tab.type(slider("springs", "First spring"), "80")
@@ -46,6 +47,15 @@ test "when the slit closes, the strips above it are black and read zero" {
     == "Strip 48 is uncovered at 10,816 µs and covered at 10,816 µs, so it gets 0 µs."
   expect becomes_color(tab, print, 5.0, 221.25, black)
   expect color(tab, print, 5.0, 223.75) != black
+}
+
+test "each curtain is drawn by its own spring" {
+  tab = open_tab("/")
+  tab.type(slider("springs", "Time"), "10000")
+
+  // The edges are 55.9 and 51.75 strips up.
+  expect tab.attribute(part("springs", ".curtain.first"), "transform") == "translate(0 114.2)"
+  expect tab.attribute(part("springs", ".curtain.second"), "transform") == "translate(0 124.6)"
 }
 
 test "the bars and the graph are drawn from each strip's own times" {

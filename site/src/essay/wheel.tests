@@ -35,6 +35,13 @@ test "the wheel leans the way that it rolls" {
   expect [216.0, 144.0].map(x => is_tire(tab, x, 53.75)) == [false, true]
 }
 
+test "the upper spoke has turned forward by the time that it's recorded" {
+  tab = open_at(180)
+
+  // At this height the hub has rolled on to 192, and the turn carries the yellow spoke 5 further.
+  expect color(tab, print, 197.0, 98.75).0 > 200 and color(tab, print, 187.0, 98.75).0 < 160
+}
+
 test "a wheel that stands still comes out round" {
   tab = open_at(0)
   expect finding(tab).ends_with("It hasn’t moved, so it comes out round.")
