@@ -33,8 +33,8 @@ from a healthy camera's in the culprit's spring and nothing else. That its pictu
 the lessons' bench is tested, by comparing a sample of pixels.
 
 These are proved as well:
-- Matched springs expose every strip equally. A weaker first spring never adds light, and a weaker
-  second one never takes it away.
+- Matched springs expose every strip equally. If the first is the weaker, no strip gets more than
+  the delay, and if the second is, none gets less.
 - As long as a strip gets some light, its error in microseconds is the same at every delay.
 - In a daylight mystery, the top strip gets under a quarter of its light if the first curtain is to
   blame, and over seven quarters if the second is.

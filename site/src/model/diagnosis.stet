@@ -34,5 +34,6 @@ pub proof fn weaker_first_darkens_and_weaker_second_pales(shutter: Shutter, stri
   claim if first <= second { shutter.exposure(strip) <= shutter.delay }
   claim if second <= first { shutter.exposure(strip) >= shutter.delay }
 
+  // The curtain with the stronger spring needs no more time to get to any strip.
   curtain.tighter_is_never_slower(min(first, second), max(first, second), strip)
 }

@@ -62,6 +62,7 @@ pub fn Shutter.exposure_by(self, strip: Strip, moment: Int) -> Int {
   claim result == microseconds_lit(self, strip, moment)
   claim if moment >= @closed_at() { result == @exposure(strip) }
 
+  // Counting one microsecond at a time comes to the same as subtracting.
   proof light_adds_up(self, strip, moment)
   moment.clamp(@uncovered_at(strip), @covered_at(strip)) - @uncovered_at(strip)
 }
