@@ -11,6 +11,23 @@ pub fn text_of(tab: BrowserTab, lesson: Str, selector: Str) -> Text {
   tab.texts(part(lesson, selector)).join(" | ").replace("\u{a0}", " ")
 }
 
+pub fn set_springs(tab: BrowserTab, lesson: Str, first: Int, second: Int) {
+  tab.type(slider(lesson, "First spring"), "{first}")
+  tab.type(slider(lesson, "Second spring"), "{second}")
+}
+
+// The points of a shape on the graph, each as a moment and a strip that's numbered from 1.
+pub fn plotted(tab: BrowserTab, lesson: Str, shape: Str) -> List<(Int, Int)> {
+  points = tab.attribute(part(lesson, ".chart {shape}"), "points") else panic("it has no points")
+  points.words().list().map(point => plotted_point(point) else panic("{point} isn't on a strip"))
+}
+
+fn plotted_point(point: Str) -> (Int, Int)? {
+  (x, some(y)) = point.cut(',') else return none
+  strips_above = try (try y.strip_suffix(".5")).to_int()
+  (try x.to_int(), 96 - strips_above)
+}
+
 // The color of a picture at a point, in the frame's units of 360 by 240.
 pub fn color(tab: BrowserTab, canvas: Str, x: F64, y: F64) -> (Int, Int, Int) {
   scale = tab.bounding_box(canvas).width / 360.0

@@ -1,5 +1,7 @@
 import test_tabs { BrowserTab, open_tab, wait }
-import ../helpers { becomes_color, black, button, color, part, sky, slider, text_of }
+import ../helpers {
+  becomes_color, black, button, color, part, plotted, set_springs, sky, slider, text_of,
+}
 
 with test_tabs
 
@@ -8,6 +10,17 @@ const print = part("springs", ".print canvas")
 fn finding(tab: BrowserTab) -> Text { text_of(tab, "springs", ".finding") }
 
 fn sheet(tab: BrowserTab) -> List<Text> { tab.texts(part("springs", ".sheet button")) }
+
+// When a curtain's line is at the bottom strip, and when it's at the top one.
+fn line_ends(tab: BrowserTab, curtain: Str) -> (Int, Int) {
+  line = plotted(tab, "springs", curtain)
+  (line[0].0, line[95].0)
+}
+
+fn stopwatch(tab: BrowserTab, strip_number: Int) -> Text {
+  tab.type(slider("springs", "Strip"), "{strip_number - 1}")
+  text_of(tab, "springs", ".reading")
+}
 
 test "the tired camera is put right by tightening its first spring" {
   tab = open_tab("/")
@@ -44,9 +57,56 @@ test "when the slit closes, the strips above it are black and read zero" {
   tab.type(slider("springs", "First spring"), "64")
   expect finding(tab).ends_with("That leaves 89 strips with no light at all.")
   expect text_of(tab, "springs", ".reading")
-    == "Strip 48 is uncovered at 10,816 µs and covered at 10,816 µs, so it gets 0 µs."
+    == "Strip 48 is never uncovered. The second curtain gets there at 9,653 µs and the first at 10,816 µs, so it gets 0 µs."
   expect becomes_color(tab, print, 5.0, 221.25, black)
   expect color(tab, print, 5.0, 223.75) != black
+}
+
+test "a tired first spring leaves the second curtain's line alone, and the lines cross" {
+  tab = open_tab("/")
+  for first in [100, 60, 70] {
+    set_springs(tab, "springs", first, 100)
+    expect line_ends(tab, ".second") == (3_683, 13_000)
+  }
+
+  expect line_ends(tab, ".first") == (3_207, 14_342)
+
+  // The shading goes up the first line to strip 14, and comes back down the second.
+  shaded = List.filled_by(14, index => index + 1)
+  expect plotted(tab, "springs", ".slit").map(point => point.1) == shaded + shaded.reversed()
+}
+
+test "a second curtain that leads all the way leaves nothing to shade" {
+  tab = open_tab("/")
+  set_springs(tab, "springs", 60, 140)
+  expect line_ends(tab, ".second") == (3_267, 11_141)
+  expect line_ends(tab, ".first") == (3_464, 15_491)
+  expect plotted(tab, "springs", ".slit").is_empty()
+  expect tab.attribute(slider("springs", "Time"), "max") == "16000"
+}
+
+test "a strip that gets no light is never uncovered, and has no stopwatch line" {
+  tab = open_tab("/")
+  span = part("springs", ".span")
+  set_springs(tab, "springs", 70, 100)
+  expect finding(tab).ends_with("That leaves 82 strips with no light at all.")
+  expect stopwatch(tab, 14)
+    == "Strip 14 is uncovered at 6,085 µs and covered at 6,091 µs, so it gets 6 µs."
+  expect tab.attribute(span, "d") == "M 6085 82.5 H 6091"
+  expect stopwatch(tab, 15)
+    == "Strip 15 is never uncovered. The second curtain gets there at 6,230 µs and the first at 6,251 µs, so it gets 0 µs."
+  expect tab.count(span) == 0
+  expect stopwatch(tab, 48)
+    == "Strip 48 is never uncovered. The second curtain gets there at 9,653 µs and the first at 10,342 µs, so it gets 0 µs."
+}
+
+test "a strip that both curtains reach in the same microsecond is never uncovered" {
+  tab = open_tab("/")
+  set_springs(tab, "springs", 65, 100)
+  expect stopwatch(tab, 8)
+    == "Strip 8 is never uncovered. The second curtain gets there at 5,156 µs and the first at 5,156 µs, so it gets 0 µs."
+  expect tab.count(part("springs", ".span")) == 0
+  expect plotted(tab, "springs", ".slit").map(point => point.1).max() == 7
 }
 
 test "each curtain is drawn by its own spring" {
