@@ -62,6 +62,15 @@ test "when the slit closes, the strips above it are black and read zero" {
   expect color(tab, print, 5.0, 223.75) != black
 }
 
+test "a strip that gets no light is striped until the first curtain has passed it" {
+  tab = open_tab("/")
+  set_springs(tab, "springs", 70, 100)
+  tab.type(slider("springs", "Time"), "10341")
+  expect becomes_color(tab, print, 5.0, 121.25, (38, 32, 27))
+  tab.type(slider("springs", "Time"), "10342")
+  expect color(tab, print, 5.0, 121.25) == black
+}
+
 test "a tired first spring leaves the second curtain's line alone, and the lines cross" {
   tab = open_tab("/")
   for first in [100, 60, 70] {

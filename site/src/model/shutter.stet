@@ -109,6 +109,16 @@ pub proof fn passes_in_order(shutter: Shutter, lower: Strip, higher: Strip) {
   curtain.never_turns_back(shutter.second_tension, lower, higher)
 }
 
+// A curtain's travel depends on its own spring and its own release, and never on the other's.
+pub proof fn each_curtain_keeps_its_own_time(shutter: Shutter, other: Shutter, strip: Strip) {
+  claim if shutter.first_tension == other.first_tension {
+    shutter.uncovered_at(strip) == other.uncovered_at(strip)
+  }
+  claim if shutter.second_tension == other.second_tension {
+    shutter.covered_at(strip) - shutter.delay == other.covered_at(strip) - other.delay
+  }
+}
+
 // Springs that match give an even picture, however weak or strong they both are.
 pub proof fn matched_springs_expose_evenly(shutter: Shutter, strip: Strip) {
   require shutter.first_tension == shutter.second_tension

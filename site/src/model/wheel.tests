@@ -18,6 +18,11 @@ test "the wheel rolls without slipping" {
   expect later.x.to_fixed(3) == "95.000" and later.turn.to_fixed(3) == "-1.000"
 }
 
+test "if the hub gets no light, the wheel is centered as the first curtain passes it" {
+  closing = Shutter { first_tension: 70, delay: 1_000 }
+  expect pose(closing, 180, 9_727.0) == Pose { x: 180.0, turn: 0.0 }
+}
+
 test "a strip sees the wheel only while it's open" (
   shutter: Shutter,
   speed: RoadSpeed,
