@@ -23,6 +23,12 @@ is never negative.** It's proved, for every setting and strip, that the exposure
 the microseconds in which the first curtain has reached the strip and the second hasn't. So is the
 part of it that a strip has had at any moment. Where the second curtain gets there first, it's 0.
 
+**A curtain's travel depends on its own spring and its own release, and never on the other spring.**
+That's proved of the moment at which each curtain gets to each strip.
+
+**The drawing of the camera, the graph and the sentences agree on where each curtain is.** That's
+only tested, by comparing them on the page with generated settings.
+
 **A flash is called safe only when the entire frame is open at that instant.** It's proved that the
 verdict is "Safe" exactly when all 96 strips are open, that the safe window holds exactly those
 moments, and that the count of lit strips is 96 exactly then.
@@ -47,6 +53,19 @@ These are only tested:
 - The wheel's lean and blur, the score, and whether a fault is slight enough to be called unnoticeable.
 - Everything that's drawn or put into sentences, and all the controls. Page tests read back the
   figures, the graphs and the pictures' pixels, and play the game from the pictures alone.
+
+## When one curtain overtakes the other
+
+If the first spring is weak enough beside the second, the second curtain catches up and the slit
+closes. The curtains don't collide. They overlap, and each goes on at its own pace. This holds on
+every bench, the mystery camera's too.
+
+- A strip gets no light if the second curtain gets there before the first, or in the same
+  microsecond. Its stopwatch says that it's never uncovered, and when each curtain gets there.
+- The graph's two lines cross. Only the strips that get light are shaded, and only they have a white
+  stopwatch line.
+- The timeline runs until both curtains have crossed the film. A strip of the picture stays striped
+  until the first curtain has passed it, and is black from then on.
 
 ## Where the brief was silent
 

@@ -14,6 +14,9 @@ pub view Chart(shot: Shot, strip: Strip, player: playback) {
   live uncovering = points(List.filled_by(strip_count, each => shot.shutter.uncovered_at(each)))
   live covering = points(List.filled_by(strip_count, each => shot.shutter.covered_at(each)))
 
+  // The strips that get light are all at the bottom, below where the two lines cross.
+  live lit = shot.shutter.exposures().count(exposure => exposure > 0)
+
   fn seek_to(event: PointerEvent) {
     player.seek((event.x / event.width * F64(@end)).round().to_int_clamped(0, @end))
   }
@@ -34,7 +37,10 @@ pub view Chart(shot: Shot, strip: Strip, player: playback) {
       on.pointercancel={@holder = none}
     >
       for tick in ticks(@end) { <path class="grid" d="M {tick} 0 V {strip_count}"/> }
-      <polygon class="slit" points={(@uncovering + @covering.reversed()).join(" ")}/>
+      <polygon
+        class="slit"
+        points={(@uncovering[..@lit] + @covering[..@lit].reversed()).join(" ")}
+      />
       if shot.subject is :parlor(_) and flash.safe_window(shot.shutter) is some(window) {
         <rect
           class="safe-window"
@@ -47,10 +53,12 @@ pub view Chart(shot: Shot, strip: Strip, player: playback) {
       <polyline class="second" points={@covering.join(" ")}/>
       <rect class="future" x={player.moment} width={@end - player.moment} height={strip_count}/>
       <path class="level" d="M 0 {middle_of(strip)} H {@end}"/>
-      <path
-        class="span"
-        d="M {shot.shutter.uncovered_at(strip)} {middle_of(strip)} H {shot.shutter.covered_at(strip)}"
-      />
+      if shot.shutter.exposure(strip) > 0 {
+        <path
+          class="span"
+          d="M {shot.shutter.uncovered_at(strip)} {middle_of(strip)} H {shot.shutter.covered_at(strip)}"
+        />
+      }
       if shot.flash_at() is some(fired) { <path class="fired" d="M {fired} 0 V {strip_count}"/> }
       <path class="now" d="M {player.moment} 0 V {strip_count}"/>
     </svg>

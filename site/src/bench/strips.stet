@@ -46,10 +46,18 @@ pub fn strip_under(event: PointerEvent) -> Strip {
 }
 
 pub view StripReading(shutter: Shutter, strip: Strip) {
+  live first = microseconds(shutter.uncovered_at(strip))
+  live second = microseconds(shutter.covered_at(strip))
+
   <p class="reading">
     <b>"Strip {strip + 1}"</b>
-    " is uncovered at "<span class="first">{microseconds(shutter.uncovered_at(strip))}</span>
-    " and covered at "<span class="second">{microseconds(shutter.covered_at(strip))}</span>
+    if shutter.exposure(strip) > 0 {
+      " is uncovered at "<span class="first">{@first}</span>
+      " and covered at "<span class="second">{@second}</span>
+    } else {
+      " is never uncovered. The second curtain gets there at "<span class="second">{@second}</span>
+      " and the first at "<span class="first">{@first}</span>
+    }
     ", so it gets "<b class="exposure">{microseconds(shutter.exposure(strip))}</b>"."
   </p>
 }

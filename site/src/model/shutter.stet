@@ -18,23 +18,29 @@ pub data Shutter {
 
 pub type StripState = waiting | open | covered
 
+// When the first curtain gets to a strip.
 pub fn Shutter.uncovered_at(self, strip: Strip) -> Int { time_to_reach(@first_tension, strip) }
 
-// If the second curtain gets to a strip first, the two overlap there. The strip is then covered at
-// the very moment when it's uncovered.
+// When the second curtain gets to a strip. It can overtake the first, so this may be the earlier of
+// the two moments, and then the strip is never open.
 pub fn Shutter.covered_at(self, strip: Strip) -> Int {
-  max(@delay + time_to_reach(@second_tension, strip), @uncovered_at(strip))
+  @delay + time_to_reach(@second_tension, strip)
 }
 
 // The moment by which both curtains have crossed the film.
 pub fn Shutter.closed_at(self) -> Int {
-  claim every strip: Strip { @covered_at(strip) <= result }
+  claim every strip: Strip {
+    @uncovered_at(strip) <= result and @covered_at(strip) <= result
+  }
 
-  prove every strip: Strip { @covered_at(strip) <= @covered_at(top_strip) } by {
+  prove every strip: Strip {
+    @uncovered_at(strip) <= @uncovered_at(top_strip)
+      and @covered_at(strip) <= @covered_at(top_strip)
+  } by {
     passes_in_order(self, strip, top_strip)
   }
 
-  @covered_at(top_strip)
+  max(@uncovered_at(top_strip), @covered_at(top_strip))
 }
 
 pub fn Shutter.state(self, strip: Strip, moment: Int) -> StripState {
@@ -54,7 +60,7 @@ pub fn Shutter.exposure(self, strip: Strip) -> Int {
   claim result >= 0
 
   proof light_adds_up(self, strip, @closed_at())
-  @covered_at(strip) - @uncovered_at(strip)
+  max(@covered_at(strip) - @uncovered_at(strip), 0)
 }
 
 // The part of a strip's exposure that it has had before this moment.
@@ -64,7 +70,8 @@ pub fn Shutter.exposure_by(self, strip: Strip, moment: Int) -> Int {
 
   // Counting one microsecond at a time comes to the same as subtracting.
   proof light_adds_up(self, strip, moment)
-  moment.clamp(@uncovered_at(strip), @covered_at(strip)) - @uncovered_at(strip)
+  from = @uncovered_at(strip)
+  moment.clamp(from, from + @exposure(strip)) - from
 }
 
 // Every strip's exposure, from the bottom up.
@@ -114,6 +121,7 @@ pub proof fn each_curtain_keeps_its_own_time(shutter: Shutter, other: Shutter, s
   claim if shutter.first_tension == other.first_tension {
     shutter.uncovered_at(strip) == other.uncovered_at(strip)
   }
+
   claim if shutter.second_tension == other.second_tension {
     shutter.covered_at(strip) - shutter.delay == other.covered_at(strip) - other.delay
   }

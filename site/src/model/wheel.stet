@@ -34,7 +34,7 @@ fn distance(speed: RoadSpeed, microseconds: F64) -> F64 {
 }
 
 fn middle_of_exposure(shutter: Shutter, strip: Strip) -> Int {
-  (shutter.uncovered_at(strip) + shutter.covered_at(strip)) / 2
+  shutter.uncovered_at(strip) + shutter.exposure(strip) / 2
 }
 
 // The photographer's timing is perfect, so the hub is always recorded in the middle of the picture.
