@@ -41,6 +41,7 @@ the lessons' bench is tested, by comparing a sample of pixels.
 These are proved as well:
 - Matched springs expose every strip equally. If the first is the weaker, no strip gets more than
   the delay, and if the second is, none gets less.
+- A slit that has closed never opens again further up the film.
 - As long as a strip gets some light, its error in microseconds is the same at every delay.
 - In a daylight mystery, the top strip gets under a quarter of its light if the first curtain is to
   blame, and over seven quarters if the second is.

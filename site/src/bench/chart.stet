@@ -14,7 +14,7 @@ pub view Chart(shot: Shot, strip: Strip, player: playback) {
   live uncovering = points(List.filled_by(strip_count, each => shot.shutter.uncovered_at(each)))
   live covering = points(List.filled_by(strip_count, each => shot.shutter.covered_at(each)))
 
-  // The strips that get light are all at the bottom, below where the two lines cross.
+  // A slit that has closed stays closed, so the strips that get light are the lowest ones.
   live lit = shot.shutter.exposures().count(exposure => exposure > 0)
 
   fn seek_to(event: PointerEvent) {

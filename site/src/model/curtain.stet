@@ -45,3 +45,46 @@ pub proof fn tighter_is_never_slower(weaker: Tension, stronger: Tension, strip: 
   require weaker <= stronger
   claim time_to_reach(stronger, strip) <= time_to_reach(weaker, strip)
 }
+
+// A curtain that's the quicker to one strip is quicker still to every strip above it. That's only
+// true of a lead that's large enough to outweigh the rounding to whole microseconds.
+pub proof fn a_lead_only_grows(slower: Tension, quicker: Tension, lower: Strip, higher: Strip) {
+  spec (slow_low, slow_high) = (time_to_reach(slower, lower), time_to_reach(slower, higher))
+  spec (quick_low, quick_high) = (time_to_reach(quicker, lower), time_to_reach(quicker, higher))
+
+  require lower < higher and slow_low - quick_low >= 1_000
+
+  claim slow_high - quick_high >= slow_low - quick_low
+
+  // Apart from rounding, both curtains' times grow in the same ratio from one strip to the other.
+  square_grows_with_distance(slower, lower, higher)
+  square_grows_with_distance(quicker, higher, lower)
+  roots_compare(slow_low, slow_high + 1, quick_low + 1, quick_high, run_up + lower, run_up + higher)
+
+  // And a strip takes much longer to cross than that rounding could hide.
+  prove time_to_reach(quicker, lower + 1) >= quick_low + 20
+  never_turns_back(quicker, lower + 1, higher)
+  prove (slow_low - quick_low - 1) * (quick_high - quick_low - 1) >= quick_low + 1
+}
+
+proof fn square_grows_with_distance(tension: Tension, one: Strip, other: Strip) {
+  spec (rounded_down, rounded_up) = (time_to_reach(tension, one), time_to_reach(tension, other) + 1)
+  claim rounded_down * rounded_down * (run_up + other) < rounded_up * rounded_up * (run_up + one)
+
+  spec (under, over) = (rounded_down * rounded_down, rounded_up * rounded_up)
+  prove tension * under <= inertia * (run_up + one)
+  prove inertia * (run_up + other) < tension * over
+  prove tension * (under * (run_up + other)) <= inertia * (run_up + one) * (run_up + other)
+  prove inertia * (run_up + other) * (run_up + one) < tension * (over * (run_up + one))
+}
+
+// If a ÷ b is under √(near ÷ far), and c ÷ d is over it, then a ÷ b is under c ÷ d.
+proof fn roots_compare(a: Int, b: Int, c: Int, d: Int, near: Int, far: Int) {
+  require a > 0, b > 0, c > 0, d > 0, near > 0, far > 0
+  require a * a * far < b * b * near, d * d * near < c * c * far
+  claim a * d < b * c
+
+  prove a * a * far * (d * d) < b * b * near * (d * d)
+  prove d * d * near * (b * b) < c * c * far * (b * b)
+  prove (a * d) * (a * d) < (b * c) * (b * c)
+}

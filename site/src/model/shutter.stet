@@ -127,6 +127,16 @@ pub proof fn each_curtain_keeps_its_own_time(shutter: Shutter, other: Shutter, s
   }
 }
 
+// A slit that has closed never opens again further up.
+pub proof fn stays_closed(shutter: Shutter, lower: Strip, higher: Strip) {
+  require lower <= higher
+  claim if shutter.exposure(lower) == 0 { shutter.exposure(higher) == 0 }
+
+  if lower < higher and shutter.exposure(lower) == 0 {
+    curtain.a_lead_only_grows(shutter.first_tension, shutter.second_tension, lower, higher)
+  }
+}
+
 // Springs that match give an even picture, however weak or strong they both are.
 pub proof fn matched_springs_expose_evenly(shutter: Shutter, strip: Strip) {
   require shutter.first_tension == shutter.second_tension
