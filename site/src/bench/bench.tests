@@ -1,13 +1,47 @@
 // The drawing of the camera, the graph and the sentences have to tell one story. These tests
 // compare them with each other, and ask the model nothing. They use the flash lesson's bench.
+import random
 import test_tabs { BrowserTab, open_tab }
 import ../helpers { part, plotted, set_springs, slider, text_of }
-import ../model/curtain { Tension }
+import ../model/curtain { Tension, strongest_tension, weakest_tension }
+import ../model/dial { notches }
 
 with test_tabs
 
-// A position of the delay's slider.
-type Notch = Int where 0 <= it <= 30
+// Springs, a position of the delay's slider, and the strip to look at.
+data Trial { first: Tension, second: Tension, notch: Int, strip: Strip }
+
+const odd_trials: List<Trial> = [
+  Trial { first: 65, second: 100, notch: 0, strip: 7 },    // A tie.
+  Trial { first: 60, second: 75, notch: 0, strip: 33 },    // The first strip past the crossing.
+  Trial { first: 60, second: 115, notch: 0, strip: 0 },    // The only strip that gets light.
+  Trial { first: 60, second: 140, notch: 0, strip: 0 },    // The second leads all the way.
+  Trial { first: 140, second: 60, notch: 30, strip: 95 },  // The longest timeline.
+]
+
+// These are drawn here, and not as a test's parameters, so that they can all share one tab. Each is
+// also tried at the shortest delay, where the slit closes most often.
+fn trials() -> List<Trial> {
+  var rng = random.new(1), drawn = odd_trials
+  for _ in 0..30 {
+    trial = Trial {
+      first: rng.between(weakest_tension, strongest_tension),
+      second: rng.between(weakest_tension, strongest_tension),
+      notch: rng.below(notches.size),
+      strip: rng.below(strip_count),
+    }
+
+    drawn.extend([trial, Trial { ..trial, notch: 0 }])
+  }
+
+  drawn
+}
+
+fn set_up(tab: BrowserTab, trial: Trial) {
+  set_springs(tab, "flash", trial.first, trial.second)
+  set_slider(tab, "Delay", trial.notch)
+  set_slider(tab, "Strip", trial.strip)
+}
 
 fn set_slider(tab: BrowserTab, label: Str, position: Int) {
   tab.type(slider("flash", label), "{position}")
@@ -26,25 +60,16 @@ fn drawn_height(tab: BrowserTab, curtain: Str, moment: Int) -> F64 {
   (254.0 - y) / 2.5
 }
 
-test "the graph and the stopwatch have each curtain where the camera shows it" (
-  first: Tension,
-  second: Tension,
-  notch: Notch,
-  strip: Strip,
-) {
+test "the graph and the stopwatch have each curtain where the camera shows it" {
   set_time_limit(240s)
   tab = open_tab("/")
-  set_springs(tab, "flash", first, second)
-  set_slider(tab, "Strip", strip)
-
-  // The slit closes most often at the shortest delay, so that's always tried.
-  for delay in [0, notch] {
-    set_slider(tab, "Delay", delay)
+  for trial in trials() {
+    set_up(tab, trial)
     (firsts, seconds) = (line(tab, ".first"), line(tab, ".second"))
-    (from, until) = (firsts[strip], seconds[strip])
+    (from, until) = (firsts[trial.strip], seconds[trial.strip])
 
     // An edge is drawn to within 0.02 of a strip, and moves at most that far in a microsecond.
-    middle = F64(strip) + 0.5
+    middle = F64(trial.strip) + 0.5
     expect (drawn_height(tab, ".first", from) - middle).abs() < 0.04
     expect (drawn_height(tab, ".second", until) - middle).abs() < 0.04
 
