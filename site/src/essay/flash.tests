@@ -1,5 +1,5 @@
 import test_tabs { BrowserTab, open_tab, wait }
-import ../helpers { becomes_color, button, color, part, slider, text_of }
+import ../helpers { becomes_color, button, color, part, set_springs, slider, text_of }
 
 with test_tabs
 
@@ -37,6 +37,22 @@ test "a flash in mid-travel lights just the band between the curtains" {
   expect [34, 35, 86, 87].map(strip => is_lit(tab, strip)) == [false, true, true, false]
   tab.type(slider("flash", "Time"), "11499")
   expect not is_lit(tab, 50)
+}
+
+test "each curtain's count is all the strips that it's over, and any overlap is told" {
+  tab = open_tab("/")
+  fire_at(tab, 10_000)
+  expect finding(tab)
+    == "Not safe. At 10,000 µs the flash lit 44 of 96 strips. The first curtain still hid 31. The second curtain had covered 21. With these settings, the whole frame is never open."
+
+  set_springs(tab, "flash", 70, 100)
+  tab.type(slider("flash", "Delay"), "0")
+  expect finding(tab)
+    == "Not safe. At 10,000 µs the flash lit 0 of 96 strips. The first curtain still hid 52. The second curtain had covered 52. They overlapped on 8. With these settings, the whole frame is never open."
+
+  fire_at(tab, 14_000)
+  expect finding(tab)
+    .contains("still hid 5. The second curtain had covered 96. They overlapped on 5. With")
 }
 
 test "the flash is safe from the first microsecond of the window to the last, and no longer" {

@@ -1,5 +1,5 @@
 import test_tabs { BrowserTab, TestColor, becomes_true, css, open_tab }
-import ../helpers { color, part, slider, text_of }
+import ../helpers { color, part, plotted, set_springs, slider, text_of }
 
 with test_tabs
 
@@ -131,4 +131,22 @@ test "tiring the good spring to match the bad one isn't called a repair" {
   for spring in ["First spring", "Second spring"] { tab.type(slider("mystery", spring), "85") }
   expect text_of(tab, "mystery", ".finding")
     == "An even picture. Every strip gets exactly 1,000 µs. But now both springs are off their factory tension."
+}
+
+test "on the mystery camera too, the second curtain can overtake the first" {
+  tab = open_tab("/")
+  for _ in 0..2 {
+    answer(tab, :first)
+    tab.click("Next frame")
+  }
+
+  answer(tab, :first)
+  set_springs(tab, "mystery", 60, 140)
+
+  // The second curtain is released at 2,000 µs. By the flash it has gone 62.2 strips, and the first
+  // has gone 41.7.
+  expect plotted(tab, "mystery", ".second").last() == (12_141, 96)
+  expect text_of(tab, "mystery", ".reading").starts_with("Strip 48 is never uncovered.")
+  expect text_of(tab, "mystery", ".finding")
+    == "At 10,000 µs the flash lit 0 of 96 strips. The first curtain still hid 59. The second curtain had covered 58. They overlapped on 21."
 }
