@@ -86,3 +86,27 @@ test "the graph and the stopwatch have each curtain where the camera shows it" {
         + lit.reversed().map(each => (seconds[each], each + 1))
   }
 }
+
+// The number that follows some words in the flash's finding, which leaves out a count of 0.
+fn count_after(tab: BrowserTab, words: Str) -> Int {
+  (_, some(rest)) = text_of(tab, "flash", ".finding").cut_text("{words} ") else return 0
+  rest.replace(".", " ").cut(' ').0.to_int() else panic("no number follows {words}")
+}
+
+test "the flash counts the strips that the graph has each curtain over" {
+  set_time_limit(240s)
+  tab = open_tab("/")
+  for trial in trials() {
+    set_up(tab, trial)
+    (firsts, seconds) = (line(tab, ".first"), line(tab, ".second"))
+    fired = seconds[trial.strip]
+    set_slider(tab, "Time", fired)
+    tab.press_in("Fire the flash now", "enter")
+
+    over = List.filled_by(strip_count, each => (fired < firsts[each], seconds[each] <= fired))
+    expect count_after(tab, "the flash lit") == over.count(curtains => curtains == (false, false))
+    expect count_after(tab, "still hid") == over.count(curtains => curtains.0)
+    expect count_after(tab, "had covered") == over.count(curtains => curtains.1)
+    expect count_after(tab, "overlapped on") == over.count(curtains => curtains == (true, true))
+  }
+}

@@ -1,6 +1,6 @@
 // An electronic flash, which is so brief that it's taken to happen in a single instant.
 import ./curtain { Strip, bottom_strip, strip_count, top_strip }
-import ./shutter { Shutter, lets_light_in }
+import ./shutter { Shutter, is_behind_first, is_behind_second, lets_light_in }
 
 // The moments from `from` up to, but not including, `until`.
 pub data SafeWindow { from: Int, until: Int } where from < until
@@ -37,6 +37,12 @@ pub fn contact_moment(shutter: Shutter) -> Int {
 
 pub fn band(shutter: Shutter, moment: Int) -> Band {
   claim result.behind_second + result.lit + result.behind_first == strip_count
+
+  // Each curtain's count is all the strips that it's over.
+  spec strips = range_list(0, strip_count)
+  claim result.behind_first == strips.count(strip => is_behind_first(shutter, strip, moment))
+  claim result.behind_second == strips.count(strip => is_behind_second(shutter, strip, moment))
+  claim result.lit == strips.count(strip => lets_light_in(shutter, strip, moment))
 
   // A picture that's called safe has no dark strip, and one that isn't has at least one.
   claim (result.lit == strip_count) == is_safe(shutter, moment)

@@ -82,6 +82,15 @@ pub fn Shutter.exposures(self) -> List<Int> {
   List.filled_by(strip_count, strip => @exposure(strip))
 }
 
+// The first curtain is over a strip until its edge gets there, and the second is from then on.
+pub spec fn is_behind_first(shutter: Shutter, strip: Strip, moment: Int) -> Bool {
+  moment < time_to_reach(shutter.first_tension, strip)
+}
+
+pub spec fn is_behind_second(shutter: Shutter, strip: Strip, moment: Int) -> Bool {
+  shutter.delay + time_to_reach(shutter.second_tension, strip) <= moment
+}
+
 // Light reaches a strip when the first curtain has got there and the second one hasn't.
 pub spec fn lets_light_in(shutter: Shutter, strip: Strip, moment: Int) -> Bool {
   time_to_reach(shutter.first_tension, strip) <= moment
