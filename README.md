@@ -41,6 +41,8 @@ the lessons' bench is tested, by comparing a sample of pixels.
 These are proved as well:
 - Matched springs expose every strip equally. If the first is the weaker, no strip gets more than
   the delay, and if the second is, none gets less.
+- The flash's counts are exactly the strips that are lit, those that each curtain is over, and those
+  that both are over.
 - A slit that has closed never opens again further up the film.
 - As long as a strip gets some light, its error in microseconds is the same at every delay.
 - In a daylight mystery, the top strip gets under a quarter of its light if the first curtain is to
@@ -65,6 +67,8 @@ every bench, the mystery camera's too.
   microsecond. Its stopwatch says that it's never uncovered, and when each curtain gets there.
 - The graph's two lines cross. Only the strips that get light are shaded, and only they have a white
   stopwatch line.
+- A flash counts all the strips that each curtain is over, so a strip may be in both counts. It then
+  says how many they overlapped on.
 - The timeline runs until both curtains have crossed the film. A strip of the picture stays striped
   until the first curtain has passed it, and is black from then on.
 

@@ -79,6 +79,8 @@ pub fn flash_finding(shutter: Shutter, fired: Int) -> Text {
     sentences.push("The second curtain had covered {band.behind_second}.")
   }
 
+  if band.behind_both > 0 { sentences.push("They overlapped on {band.behind_both}.") }
+
   sentences.join(" ")
 }
 

@@ -15,7 +15,7 @@ pub fn develop(pen: CanvasRenderingContext2D, art: Artwork, shot: Shot, moment: 
   pen.set_transform(scale, 0, 0, scale, 0, 0)
   paint_scene(pen, art, scale, shot, moment)
   for strip in 0..strip_count {
-    if shot.shutter.state(strip, moment) == :waiting {
+    if shot.shutter.state(strip, moment) is :waiting | :overlapped {
       // These are striped, to tell them from strips that have had their turn and got no light.
       fill_strip(pen, strip, if strip % 2 == 0 { "#1a1613" } else { "#26201b" })
     } else {

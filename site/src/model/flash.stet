@@ -5,9 +5,9 @@ import ./shutter { Shutter, is_behind_first, is_behind_second, lets_light_in }
 // The moments from `from` up to, but not including, `until`.
 pub data SafeWindow { from: Int, until: Int } where from < until
 
-// How a flash finds the strips. Going up the picture they're covered again, lit, and not yet
-// uncovered.
-pub data Band { behind_second: Int, lit: Int, behind_first: Int }
+// How a flash finds the strips. The second curtain is over the lowest ones, and the first is over
+// the highest. A strip that's behind both is in each curtain's count as well.
+pub data Band { behind_second: Int, lit: Int, behind_first: Int, behind_both: Int = 0 }
 
 // The moments at which the whole frame is open, if there are any.
 pub fn safe_window(shutter: Shutter) -> SafeWindow? {
@@ -36,28 +36,36 @@ pub fn contact_moment(shutter: Shutter) -> Int {
 }
 
 pub fn band(shutter: Shutter, moment: Int) -> Band {
-  claim result.behind_second + result.lit + result.behind_first == strip_count
+  claim result.behind_second + result.lit + result.behind_first - result.behind_both == strip_count
 
   // Each curtain's count is all the strips that it's over.
   spec strips = range_list(0, strip_count)
   claim result.behind_first == strips.count(strip => is_behind_first(shutter, strip, moment))
   claim result.behind_second == strips.count(strip => is_behind_second(shutter, strip, moment))
   claim result.lit == strips.count(strip => lets_light_in(shutter, strip, moment))
+  claim result.behind_both == strips.count(
+    strip => is_behind_first(shutter, strip, moment) and is_behind_second(shutter, strip, moment)
+  )
 
   // A picture that's called safe has no dark strip, and one that isn't has at least one.
   claim (result.lit == strip_count) == is_safe(shutter, moment)
 
-  var behind_second = 0, lit = 0, behind_first = 0
+  var behind_second = 0, lit = 0, behind_first = 0, behind_both = 0
   for strip in 0..strip_count {
-    invariant behind_second + lit + behind_first == strip and 0 <= lit <= strip
+    invariant behind_second + lit + behind_first - behind_both == strip and 0 <= lit <= strip
     invariant (lit == strip) == (every lower in 0..strip { lets_light_in(shutter, lower, moment) })
 
     match shutter.state(strip, moment) {
       :covered => behind_second += 1
       :open => lit += 1
       :waiting => behind_first += 1
+      :overlapped => {
+        behind_first += 1
+        behind_second += 1
+        behind_both += 1
+      }
     }
   }
 
-  Band { behind_second, lit, behind_first }
+  Band { behind_second, lit, behind_first, behind_both }
 }

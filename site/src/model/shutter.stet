@@ -16,7 +16,9 @@ pub data Shutter {
   delay: Delay,
 }
 
-pub type StripState = waiting | open | covered
+// A strip is `waiting` behind the first curtain alone, `covered` by the second alone, and
+// `overlapped` when both are over it.
+pub type StripState = waiting | open | covered | overlapped
 
 // When the first curtain gets to a strip.
 pub fn Shutter.uncovered_at(self, strip: Strip) -> Int { time_to_reach(@first_tension, strip) }
@@ -46,12 +48,11 @@ pub fn Shutter.closed_at(self) -> Int {
 pub fn Shutter.state(self, strip: Strip, moment: Int) -> StripState {
   claim (result == :open) == lets_light_in(self, strip, moment)
 
-  if moment < @uncovered_at(strip) {
-    :waiting
-  } else if moment < @covered_at(strip) {
-    :open
-  } else {
-    :covered
+  match (moment < @uncovered_at(strip), @covered_at(strip) <= moment) {
+    (true, false) => :waiting
+    (false, false) => :open
+    (false, true) => :covered
+    (true, true) => :overlapped
   }
 }
 

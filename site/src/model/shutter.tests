@@ -13,8 +13,8 @@ test "where the second curtain catches the first, the film gets nothing" {
   shutter = Shutter { first_tension: 64, delay: 1_000 }
   expect shutter.exposure(0) == 2_683 + 1_000 - 3_354
   expect shutter.exposure(top_strip) == 0
-  expect shutter.state(top_strip, 14_999) == :waiting
-  expect shutter.state(top_strip, 15_000) == :covered
+  expect [12_999, 13_000, 14_999, 15_000].map(moment => shutter.state(top_strip, moment))
+    == [StripState.waiting, :overlapped, :overlapped, :covered]
   expect shutter.closed_at() == 15_000
 }
 
