@@ -1,5 +1,5 @@
 import test_tabs { BrowserTab, open_tab }
-import ../helpers { becomes_color, color, part, sky, slider, text_of }
+import ../helpers { becomes_color, color, part, set_springs, sky, slider, text_of }
 
 with test_tabs
 
@@ -73,4 +73,15 @@ test "a slower speed blurs the wheel without straightening it" {
   tab.click("1/30, 160 cm blur")
   expect finding(tab).ends_with("so it leans 21° to the right.")
   expect not is_tire(tab, 216.0, 53.75) and color(tab, print, 216.0, 53.75) != sky
+}
+
+test "a frame in which the top of the wheel gets no light says that the slit closes" {
+  tab = open_at(160)
+  set_springs(tab, "wheel", 60, 140)
+  expect text_of(tab, "wheel", ".sheet span span")
+    == "slit closes | slit closes | slit closes | 19 cm blur | 55 cm blur | 126 cm blur"
+
+  // Here the slit closes too, but above the wheel. The hub gets 311 µs.
+  set_springs(tab, "wheel", 85, 100)
+  expect tab.is_visible("1/1000, 1 cm blur")
 }
