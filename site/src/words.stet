@@ -111,5 +111,9 @@ pub fn wheel_finding(shutter: Shutter, speed: RoadSpeed) -> Text {
 }
 
 pub fn smear(shutter: Shutter, speed: RoadSpeed) -> Text {
+  // A blur is given just when all of the wheel is in the picture.
+  claim result.ends_with(" blur")
+    == (every strip in wheel.lowest_strip..=wheel.highest_strip { shutter.exposure(strip) > 0 })
+
   "{wheel.smear_centimeters(shutter, speed).to_fixed(0)} cm blur"
 }
