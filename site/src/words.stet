@@ -99,7 +99,7 @@ pub fn road_speed(speed: RoadSpeed) -> Text {
 }
 
 pub fn wheel_finding(shutter: Shutter, speed: RoadSpeed) -> Text {
-  if shutter.exposure(wheel.highest_strip) == 0 {
+  if wheel.is_cut_off(shutter) {
     return "The slit closes before it gets to the top of the wheel. Match the springs to see it all."
   }
 
@@ -115,5 +115,6 @@ pub fn smear(shutter: Shutter, speed: RoadSpeed) -> Text {
   claim result.ends_with(" blur")
     == (every strip in wheel.lowest_strip..=wheel.highest_strip { shutter.exposure(strip) > 0 })
 
+  if wheel.is_cut_off(shutter) { return "slit closes" }
   "{wheel.smear_centimeters(shutter, speed).to_fixed(0)} cm blur"
 }

@@ -1,7 +1,7 @@
 // A wheel that rolls across the picture. Its lengths are in the frame's units.
 import ./curtain { Strip }
 import ./frame
-import ./shutter { Shutter }
+import ./shutter { Shutter, stays_closed }
 
 // In kilometers an hour, where a positive speed is to the right.
 pub const fastest = 200
@@ -57,6 +57,19 @@ pub fn poses_seen(shutter: Shutter, speed: RoadSpeed, strip: Strip, moment: Int)
     count,
     i => pose(shutter, speed, start + open_for * (F64(i) + stagger) / F64(count)),
   )
+}
+
+// Whether the slit closes before it has passed all of the wheel. A lean or a blur then means nothing.
+pub fn is_cut_off(shutter: Shutter) -> Bool {
+  claim result == (any strip in lowest_strip..=highest_strip { shutter.exposure(strip) == 0 })
+
+  prove every strip in lowest_strip..=highest_strip {
+    if shutter.exposure(strip) == 0 { shutter.exposure(highest_strip) == 0 }
+  } by {
+    stays_closed(shutter, strip, highest_strip)
+  }
+
+  shutter.exposure(highest_strip) == 0
 }
 
 pub fn lean(shutter: Shutter, speed: RoadSpeed) -> Lean {
