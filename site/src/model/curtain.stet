@@ -67,6 +67,7 @@ pub proof fn a_lead_only_grows(slower: Tension, quicker: Tension, lower: Strip, 
   prove (slow_low - quick_low - 1) * (quick_high - quick_low - 1) >= quick_low + 1
 }
 
+// The square of a curtain's time is in proportion to its distance, apart from rounding.
 proof fn square_grows_with_distance(tension: Tension, one: Strip, other: Strip) {
   spec (rounded_down, rounded_up) = (time_to_reach(tension, one), time_to_reach(tension, other) + 1)
   claim rounded_down * rounded_down * (run_up + other) < rounded_up * rounded_up * (run_up + one)
@@ -74,6 +75,8 @@ proof fn square_grows_with_distance(tension: Tension, one: Strip, other: Strip) 
   spec (under, over) = (rounded_down * rounded_down, rounded_up * rounded_up)
   prove tension * under <= inertia * (run_up + one)
   prove inertia * (run_up + other) < tension * over
+
+  // Multiplying each by the other's distance gives them a side in common.
   prove tension * (under * (run_up + other)) <= inertia * (run_up + one) * (run_up + other)
   prove inertia * (run_up + other) * (run_up + one) < tension * (over * (run_up + one))
 }
@@ -86,5 +89,7 @@ proof fn roots_compare(a: Int, b: Int, c: Int, d: Int, near: Int, far: Int) {
 
   prove a * a * far * (d * d) < b * b * near * (d * d)
   prove d * d * near * (b * b) < c * c * far * (b * b)
+
+  // Chaining those, and dividing by `far`, leaves the square of the claim.
   prove (a * d) * (a * d) < (b * c) * (b * c)
 }

@@ -39,6 +39,7 @@ pub fn Shutter.closed_at(self) -> Int {
     @uncovered_at(strip) <= @uncovered_at(top_strip)
       and @covered_at(strip) <= @covered_at(top_strip)
   } by {
+    // Neither curtain turns back, so each gets to the top strip last.
     passes_in_order(self, strip, top_strip)
   }
 

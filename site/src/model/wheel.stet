@@ -59,7 +59,8 @@ pub fn poses_seen(shutter: Shutter, speed: RoadSpeed, strip: Strip, moment: Int)
   )
 }
 
-// Whether the slit closes before it has passed all of the wheel. A lean or a blur then means nothing.
+// Whether the slit closes before it has passed all of the wheel. A lean or a blur then means
+// nothing.
 pub fn is_cut_off(shutter: Shutter) -> Bool {
   claim result == (any strip in lowest_strip..=highest_strip { shutter.exposure(strip) == 0 })
 
