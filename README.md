@@ -42,9 +42,9 @@ These are proved as well:
 - Matched springs expose every strip equally. If the first is the weaker, no strip gets more than
   the delay, and if the second is, none gets less.
 - The flash's counts are exactly the strips that are lit, those that each curtain is over, and those
-  that both are over.
+  that both are over. Putting them into sentences is only tested.
 - A slit that has closed never opens again further up the film.
-- A frame's caption gives a blur exactly when every strip of the wheel gets some light.
+- The caption of a frame of the wheel gives a blur exactly when every strip of the wheel gets some light.
 - As long as a strip gets some light, its error in microseconds is the same at every delay.
 - In a daylight mystery, the top strip gets under a quarter of its light if the first curtain is to
   blame, and over seven quarters if the second is.
@@ -66,8 +66,9 @@ every bench, the mystery camera's too.
 
 - A strip gets no light if the second curtain gets there before the first, or in the same
   microsecond. Its stopwatch says that it's never uncovered, and when each curtain gets there.
-- The graph's two lines cross. Only the strips that get light are shaded, and only they have a white
-  stopwatch line.
+- The graph's two lines cross, unless the second curtain leads all the way. Only the strips that get
+  light are shaded, and only they have a white stopwatch line.
+- In the drawing of the camera the second curtain is in front, so it hides the first one's edge.
 - A flash counts all the strips that each curtain is over, so a strip may be in both counts. It then
   says how many they overlapped on.
 - Where the top of the wheel gets no light, its frame is captioned "slit closes" in place of a blur.
