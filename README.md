@@ -44,7 +44,7 @@ These are proved as well:
 - The flash's counts are exactly the strips that are lit, those that each curtain is over, and those
   that both are over. Putting them into sentences is only tested.
 - A slit that has closed never opens again further up the film.
-- The caption of a frame of the wheel gives a blur exactly when every strip of the wheel gets some light.
+- A frame's caption gives the wheel's blur exactly when every strip of the wheel gets some light.
 - As long as a strip gets some light, its error in microseconds is the same at every delay.
 - In a daylight mystery, the top strip gets under a quarter of its light if the first curtain is to
   blame, and over seven quarters if the second is.
@@ -52,9 +52,11 @@ These are proved as well:
 
 These are only tested:
 - The formula for a curtain's travel, against times worked out by hand. The proofs above use it, and
-  show only that a curtain never turns back and that a tighter spring is never slower.
+  show only that a curtain never turns back, that a tighter spring is never slower, and that a lead
+  of a millisecond or more is never lost.
 - That a flash mystery can be solved from its picture. The test tries all 36 of them.
-- The size of the wheel's lean and blur, the score, and whether a fault is slight enough to be called unnoticeable.
+- The size of the wheel's lean and blur, the score, and whether a fault is slight enough to be called
+  unnoticeable.
 - Everything else that's drawn or put into sentences, and all the controls. Page tests read back the
   figures, the graphs and the pictures' pixels, and play the game from the pictures alone.
 
@@ -72,8 +74,8 @@ every bench, the mystery camera's too.
 - A flash counts all the strips that each curtain is over, so a strip may be in both counts. It then
   says how many they overlapped on.
 - Where the top of the wheel gets no light, its frame is captioned "slit closes" in place of a blur.
-- The timeline runs until both curtains have crossed the film. A strip of the picture stays striped
-  until the first curtain has passed it, and is black from then on.
+- The timeline runs until both curtains have crossed the film. In the picture, a strip that gets no
+  light stays striped until the first curtain has passed it, and is black from then on.
 
 ## Where the brief was silent
 

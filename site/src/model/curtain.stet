@@ -46,8 +46,8 @@ pub proof fn tighter_is_never_slower(weaker: Tension, stronger: Tension, strip: 
   claim time_to_reach(stronger, strip) <= time_to_reach(weaker, strip)
 }
 
-// A curtain that's the quicker to one strip is quicker still to every strip above it. That's only
-// true of a lead that's large enough to outweigh the rounding to whole microseconds.
+// A curtain that's the quicker to one strip keeps at least that lead at every strip above it.
+// That's only true of a lead that's large enough to outweigh the rounding to whole microseconds.
 pub proof fn a_lead_only_grows(slower: Tension, quicker: Tension, lower: Strip, higher: Strip) {
   spec (slow_low, slow_high) = (time_to_reach(slower, lower), time_to_reach(slower, higher))
   spec (quick_low, quick_high) = (time_to_reach(quicker, lower), time_to_reach(quicker, higher))
