@@ -88,6 +88,8 @@ every bench, the mystery camera's too.
   pale a wrong exposure looks was chosen by eye.
 - In daylight, an overwound spring looks like the other one being tired. So daylight mysteries have
   only tired springs, and say so. Flash mysteries can have either fault.
+- The drawing of the camera has the room lit only in the flash's own microsecond. A played shot
+  waits there for a tenth of a second, so that it's seen. Scrubbing doesn't.
 - A flash that's fired by hand keeps its moment when the shutter is adjusted, and is judged again.
 - Nothing is saved. A reload resets the benches and deals a new roll.
 

@@ -16,6 +16,24 @@ pub fn set_springs(tab: BrowserTab, lesson: Str, first: Int, second: Int) {
   tab.type(slider(lesson, "Second spring"), "{second}")
 }
 
+// Whether the drawing of the camera has the parlor lit.
+pub fn is_room_lit(tab: BrowserTab, lesson: Str) -> Bool { tab.count(part(lesson, ".gloom")) == 0 }
+
+// Plays a shot from this moment for a second, and gives the clock's reading in each frame that has
+// the parlor lit.
+pub fn flashes_seen(tab: BrowserTab, lesson: Str, from: Int) -> List<Text> {
+  tab.set_frame_rate(20)
+  tab.type(slider(lesson, "Time"), "{from}")
+  tab.click(button(lesson, "Play on"))
+  var seen = List<Text>()
+  for _ in 0..20 {
+    test_tabs.wait(50ms)
+    if is_room_lit(tab, lesson) { seen.push(text_of(tab, lesson, ".clock")) }
+  }
+
+  seen
+}
+
 // The points of a shape on the graph, each as a moment and a strip that's numbered from 1.
 pub fn plotted(tab: BrowserTab, lesson: Str, shape: Str) -> List<(Int, Int)> {
   points = tab.attribute(part(lesson, ".chart {shape}"), "points") else panic("it has no points")

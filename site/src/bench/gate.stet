@@ -15,10 +15,6 @@ const cloth_height = frame.height + 2.0 * overlap
 // A curtain is stopped this many strips above the bottom of the film.
 const brake = F64(strip_count) + 4.0
 
-// A flash takes no time, but the room stays lit for long enough that a played shot has a frame of
-// it.
-const flash_shown_for = 200
-
 pub view Gate(shot: Shot, moment: Int) {
   live shutter = shot.shutter
   live open_strips = flash.band(@shutter, moment).lit
@@ -54,10 +50,9 @@ view Scene(shot: Shot, moment: Int) {
       <image href="/track.svg" width={frame.width} height={frame.height}/>
       <Wheel class="wheel" pose={wheel.pose(shot.shutter, speed, F64(moment))}/>
     }
-    :parlor(flash_at) => {
-      is_flashing = flash_at is some(fired) and fired <= moment < fired + flash_shown_for
+    :parlor(_) => {
       <image href="/parlor.svg" width={frame.width} height={frame.height}/>
-      if not is_flashing {
+      if not shot.is_flashing(moment) {
         <rect class="gloom" width={frame.width} height={frame.height}/>
       }
     }

@@ -24,7 +24,7 @@ pub view FlashLesson() {
   }
 
   live shot = Shot { shutter: @shutter, subject: :parlor(@flash_at) }
-  live player = playback(@shot.ends_at(), :at(10_000))
+  live player = playback(@shot.ends_at(), :at(10_000), flash_at: @flash_at)
 
   fn fire_by_hand() {
     @player.pause()

@@ -1,5 +1,7 @@
 import test_tabs { BrowserTab, open_tab, wait }
-import ../helpers { becomes_color, button, color, part, set_springs, slider, text_of }
+import ../helpers {
+  becomes_color, button, color, flashes_seen, is_room_lit, part, set_springs, slider, text_of,
+}
 
 with test_tabs
 
@@ -116,4 +118,24 @@ test "the contact sheet says which speeds are safe, and takes the chosen picture
   // A first curtain that lands by 10,683 µs is in time for 1/125.
   tab.type(slider("flash", "First spring"), "127")
   expect tab.is_visible("1/125, Safe")
+}
+
+test "a flash that's too early is over before the frame is open" {
+  tab = open_tab("/")
+  tab.type(slider("flash", "Delay"), "24")
+  fire_at(tab, 11_900)
+  expect finding(tab).starts_with("Not safe.")
+  for moment in [12_050, 12_000, 11_901, 11_900, 11_899, 0, 28_000] {
+    tab.type(slider("flash", "Time"), "{moment}")
+    expect is_room_lit(tab, "flash") == (moment == 11_900)
+  }
+}
+
+test "a played shot waits at the flash, and then goes on" {
+  set_time_limit(120s)
+  tab = open_tab("/")
+  fire_at(tab, 11_901)
+  seen = flashes_seen(tab, "flash", 11_000)
+  expect seen.size >= 2 and seen.all(clock => clock == "11,901 µs")
+  expect (tab.value(slider("flash", "Time")).to_int() else 0) > 13_000
 }

@@ -1,5 +1,5 @@
 import test_tabs { BrowserTab, TestColor, becomes_true, css, open_tab }
-import ../helpers { color, part, plotted, set_springs, slider, text_of }
+import ../helpers { color, flashes_seen, part, plotted, set_springs, slider, text_of }
 
 with test_tabs
 
@@ -149,4 +149,17 @@ test "on the mystery camera too, the second curtain can overtake the first" {
   expect text_of(tab, "mystery", ".reading").starts_with("Strip 48 is never uncovered.")
   expect text_of(tab, "mystery", ".finding")
     == "At 10,000 µs the flash lit 0 of 96 strips. The first curtain still hid 59. The second curtain had covered 58. They overlapped on 21."
+}
+
+test "the mystery camera's flash is seen when its shot is played" {
+  set_time_limit(120s)
+  tab = open_tab("/")
+  for _ in 0..2 {
+    answer(tab, :first)
+    tab.click("Next frame")
+  }
+
+  answer(tab, :first)
+  seen = flashes_seen(tab, "mystery", 9_001)
+  expect seen.size >= 2 and seen.all(clock => clock == "10,000 µs")
 }

@@ -11,7 +11,7 @@ import ../words
 pub view Repair(mystery: Mystery) {
   var shutter = mystery.shot().shutter
   live shot = Shot { ..mystery.shot(), shutter: @shutter }
-  live player = playback(@shot.ends_at(), Position.finished)
+  live player = playback(@shot.ends_at(), Position.finished, flash_at: @shot.flash_at())
 
   <div class="prose">
     <p>

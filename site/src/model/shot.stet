@@ -1,7 +1,7 @@
 // One photograph: a shutter, and what it was pointed at.
 import ./curtain { Strip }
 import ./flash
-import ./shutter { Shutter }
+import ./shutter { Shutter, lets_light_in }
 import ./wheel { RoadSpeed }
 
 // The parlor is dark, and has the moment of its flash, if one is fired.
@@ -18,6 +18,18 @@ const room_light = 0.08
 
 pub fn Shot.flash_at(self) -> Int? {
   if @subject is :parlor(moment) { moment } else { none }
+}
+
+// Whether the room is lit at this moment. A flash takes no time, so no curtain moves during it.
+pub fn Shot.is_flashing(self, moment: Int) -> Bool {
+  claim result == (@subject == :parlor(moment))
+
+  // A flash that isn't safe is never seen through a frame that's wholly open.
+  claim if result and (every strip: Strip { lets_light_in(@shutter, strip, moment) }) {
+    @subject is :parlor(some(fired)) and flash.is_safe(@shutter, fired)
+  }
+
+  @flash_at() == moment
 }
 
 // Whether the flash has lit a strip by this moment.
