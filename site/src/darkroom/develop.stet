@@ -11,6 +11,15 @@ const shadow_curve = 1.6
 const highlight_curve = 2.2
 
 pub fn develop(pen: CanvasRenderingContext2D, art: Artwork, shot: Shot, moment: Int) {
+  // Each strip is shaded by its own light, and nothing is painted over one that the flash has lit.
+  claim before expose(_, strip, light) { light == shot.light(strip, moment) }
+  claim before fill_strip(_, strip, _) { not shot.has_flashed(strip, moment) }
+
+  // The wheel is painted with this shot's own shutter and speed.
+  claim before blur.paint_layer(_, _, shutter, speed, until) {
+    shot == Shot { shutter, subject: :track(speed) } and until == moment
+  }
+
   scale = F64(pen.canvas.width) / frame.width
   pen.set_transform(scale, 0, 0, scale, 0, 0)
   paint_scene(pen, art, scale, shot, moment)

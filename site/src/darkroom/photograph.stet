@@ -16,6 +16,8 @@ pub view Photograph(
 ) {
   var pen: CanvasRenderingContext2D? = none
 
+  claim before develop(_, _, painted, until) { painted == shot and until == moment }
+
   task paint {
     restart on shot, moment, @pen, artwork.artwork
 

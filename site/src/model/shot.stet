@@ -34,6 +34,11 @@ pub fn Shot.is_flashing(self, moment: Int) -> Bool {
 
 // Whether the flash has lit a strip by this moment.
 pub fn Shot.has_flashed(self, strip: Strip, moment: Int) -> Bool {
+  claim result
+    == (@subject is :parlor(some(fired))
+      and fired <= moment
+      and lets_light_in(@shutter, strip, fired))
+
   @flash_at() is some(fired) and fired <= moment and @shutter.state(strip, fired) == :open
 }
 
@@ -49,8 +54,20 @@ pub fn Shot.ends_at(self) -> Int {
 // The light that a strip has had before this moment, where 1 is a correct exposure. The aperture is
 // taken to be set for the delay, so a healthy shutter gives 1 at every speed.
 pub fn Shot.light(self, strip: Strip, moment: Int) -> F64 {
+  // In daylight, that's the strip's time so far as a share of the delay.
+  spec time = @shutter.exposure_by(strip, moment)
+  claim if @subject is not :parlor(_) { result == F64(time) / F64(@shutter.delay) }
+
+  // In the parlor, it's all that's needed if the flash reached the strip. If not, the room's own
+  // light can't be taken for the flash, however long the slit lingers.
+  claim if @has_flashed(strip, moment) { result == 1.0 }
+  claim if @subject is :parlor(_) and not @has_flashed(strip, moment) { 0.0 <= result <= 0.51 }
+
   if @has_flashed(strip, moment) { return 1.0 }
   share = F64(@shutter.exposure_by(strip, moment)) / F64(@shutter.delay)
+  proof shutter.gains_little(@shutter, strip)
+  prove 0 <= time and 100 * time <= 635 * @shutter.delay
+  prove 0.0 <= share <= 6.36
   if @subject is :parlor(_) { room_light * share } else { share }
 }
 
@@ -61,4 +78,5 @@ pub proof fn safe_flash_lights_it_all(shutter: Shutter, fired: Int, moment: Int)
 
   spec shot = Shot { shutter, subject: :parlor(fired) }
   claim flash.is_safe(shutter, fired) == (every strip: Strip { shot.has_flashed(strip, moment) })
+  claim flash.is_safe(shutter, fired) == (every strip: Strip { shot.light(strip, moment) == 1.0 })
 }
