@@ -1,5 +1,5 @@
 // Ways to read a bench back. `lesson` is the id of the section that it's in.
-import test_tabs { BrowserTab, css }
+import test_tabs { BrowserTab, TestColor, css }
 
 pub fn part(lesson: Str, selector: Str) -> Text { css("#{lesson} {selector}") }
 
@@ -71,4 +71,16 @@ pub fn becomes_color(
     (red, green, blue) = color(tab, canvas, x, y)
     [red - wanted.0, green - wanted.1, blue - wanted.2].all(error => error.abs() <= 1)
   })
+}
+
+// A picture's color at the middle of every strip, from the bottom up. `x_of` says how far across to
+// look in each, in the frame's units.
+pub fn strip_colors(tab: BrowserTab, canvas: Str, x_of: fn(Int) -> F64) -> List<TestColor> {
+  scale = tab.bounding_box(canvas).width / 360.0
+
+  // The points are nudged off the lines between pixels, so that a canvas's size can't move them.
+  List.filled_by(
+    96,
+    strip => tab.color_at(canvas, (x_of(strip) + 0.1) * scale, (238.85 - 2.5 * F64(strip)) * scale),
+  )
 }
