@@ -163,3 +163,25 @@ test "the mystery camera's flash is seen when its shot is played" {
   seen = flashes_seen(tab, "mystery", 9_001)
   expect seen.size >= 2 and seen.all(clock => clock == "10,000 µs")
 }
+
+test "a reader who always blames the healthy curtain never scores, whatever the fault" {
+  set_time_limit(120s)
+  tab = open_tab("/")
+  var causes = Set<(Curtain, Bool)>(), rolls = 0
+  while causes.size < 4 {
+    rolls += 1
+    expect rolls <= 12
+    for frame in 1..=4 {
+      culprit = deduce(tab)
+      answer(tab, other(culprit))
+      solution = text_of(tab, "mystery", ".solution")
+      expect solution.starts_with("Not this time. The {culprit.name} curtain’s")
+      expect tab.count(css(".tally .bad")) == frame and tab.count(css(".tally .good")) == 0
+      if frame > 2 { causes.add((culprit, solution.contains("overwound"))) }
+      if frame < 4 { tab.click("Next frame") }
+    }
+
+    expect text_of(tab, "mystery", ".score") == "You solved 0 of 4. There’s plenty more film."
+    tab.click("Load a new roll")
+  }
+}
