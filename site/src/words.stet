@@ -12,6 +12,9 @@ fn strips(count: Int) -> Text { count.with_noun("strip", "strips") }
 
 // What the curtains are doing at this moment.
 pub fn progress(shutter: Shutter, moment: Int) -> Text {
+  claim (result == "The whole frame is open, and neither curtain is in the way.")
+    == (every strip: Strip { lets_light_in(shutter, strip, moment) })
+
   band = flash.band(shutter, moment)
   if band.behind_first == strip_count {
     return "The film is in the dark, behind the first curtain."
@@ -62,6 +65,7 @@ pub fn short_finding(shutter: Shutter) -> Text {
 // This is the only place where a flash is called safe.
 pub fn flash_verdict(shutter: Shutter, fired: Int) -> Str {
   claim (result == "Safe") == (every strip: Strip { lets_light_in(shutter, strip, fired) })
+  claim result == "Safe" or result == "Not safe"
 
   if flash.is_safe(shutter, fired) { "Safe" } else { "Not safe" }
 }

@@ -36,6 +36,15 @@ pub fn edge_height(tension: Tension, since_release: Int) -> F64 {
   time * time * F64(tension) / F64(inertia) - F64(run_up) + 0.5
 }
 
+// Every other claim measures time by `time_to_reach`, so this pins it down in figures of its own.
+// It's 1,200 × √(distance × 100 ÷ tension), rounded down to a whole microsecond.
+pub proof fn accelerates_steadily(tension: Tension, strip: Strip) {
+  spec time = time_to_reach(tension, strip)
+  claim time * time * tension
+    <= 1_200 * 1_200 * 100 * (strip + 5)
+    < (time + 1) * (time + 1) * tension
+}
+
 pub proof fn never_turns_back(tension: Tension, lower: Strip, higher: Strip) {
   require lower <= higher
   claim time_to_reach(tension, lower) <= time_to_reach(tension, higher)

@@ -5,13 +5,14 @@ expect time_to_reach(100, top_strip) == 12_000
 expect time_to_reach(64, top_strip) == 15_000
 expect time_to_reach(121, top_strip) == 10_909
 
-test "the edge that's drawn passes a strip's middle in the microsecond that's counted" (
-  tension: Tension,
-  strip: Strip,
-) {
-  time = time_to_reach(tension, strip)
-  middle = F64(strip) + 0.5
-  expect edge_height(tension, time) <= middle < edge_height(tension, time + 1)
+test "the edge that's drawn passes a strip's middle in the microsecond that's counted" {
+  for tension in weakest_tension..=strongest_tension {
+    for strip in 0..strip_count {
+      time = time_to_reach(tension, strip)
+      middle = F64(strip) + 0.5
+      expect edge_height(tension, time) <= middle < edge_height(tension, time + 1)
+    }
+  }
 }
 
 test "a curtain waits below the film until it's released" {

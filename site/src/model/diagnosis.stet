@@ -1,5 +1,5 @@
 // What a repairer would make of a daylight picture.
-import ./curtain { Strip, top_strip }
+import ./curtain { Strip, strip_count, top_strip }
 import ./shutter { Delay, Shutter }
 
 // `blank` has the number of strips that got no light at all.
@@ -10,7 +10,27 @@ pub type Diagnosis = even | passable | dark_top | pale_top | blank(Int)
 pub fn diagnose(shutter: Shutter) -> Diagnosis {
   claim (result == :even) == (every strip: Strip { shutter.exposure(strip) == shutter.delay })
   claim (result is :blank(_)) == (any strip: Strip { shutter.exposure(strip) == 0 })
+  claim if result is :blank(count) {
+    count == range_list(0, strip_count).count(strip => shutter.exposure(strip) == 0)
+  }
 
+  // A fault is let off only if the top strip is within a fifth of its time.
+  spec top = shutter.exposure(top_strip)
+  claim if result is not :blank(_) {
+    (result is :even | :passable) == (4 * shutter.delay < 5 * top < 6 * shutter.delay)
+  }
+
+  // A customer is never sent to the wrong spring.
+  claim if result is :dark_top | :blank(_) { shutter.first_tension < shutter.second_tension }
+  claim if result == :pale_top { shutter.second_tension < shutter.first_tension }
+
+  prove every strip: Strip {
+    if shutter.second_tension <= shutter.first_tension { shutter.exposure(strip) >= shutter.delay }
+  } by {
+    weaker_first_darkens_and_weaker_second_pales(shutter, strip)
+  }
+
+  proof weaker_first_darkens_and_weaker_second_pales(shutter, top_strip)
   exposures = shutter.exposures()
   blank_strips = exposures.count(exposure => exposure == 0)
   error = exposures[top_strip] - shutter.delay

@@ -24,6 +24,9 @@ pub const test_flash_at = 10_000
 const wheel_speed = 160
 
 pub fn Mystery.tension(self) -> Tension {
+  claim (result < factory_tension) == (@fault == :tired)
+  claim (result - factory_tension).abs() == @drift
+
   if @fault == :tired { factory_tension - @drift } else { factory_tension + @drift }
 }
 
@@ -43,6 +46,7 @@ pub fn Mystery.shot(self) -> Shot {
   // The culprit's spring is the only thing that differs from the healthy picture.
   claim (result.shutter.first_tension != factory_tension) == (@culprit == :first)
   claim (result.shutter.second_tension != factory_tension) == (@culprit == :second)
+  claim result.shutter.first_tension + result.shutter.second_tension == factory_tension + @tension()
   claim result.shutter.delay == @healthy_shot().shutter.delay
   claim result.subject == @healthy_shot().subject
 
