@@ -60,6 +60,12 @@ fn drawn_height(tab: BrowserTab, curtain: Str, moment: Int) -> F64 {
   (254.0 - y) / 2.5
 }
 
+// The length of each strip's bar, from the bottom up.
+fn bars(tab: BrowserTab, kind: Str) -> List<Int> {
+  outline = tab.attribute(part("flash", kind), "d") else panic("it has no outline")
+  outline.split('H').list().filter_map(step => step.strip_suffix("v-1")?.to_int())
+}
+
 test "the graph and the stopwatch have each curtain where the camera shows it" {
   set_time_limit(240s)
   tab = open_tab("/")
@@ -77,6 +83,13 @@ test "the graph and the stopwatch have each curtain where the camera shows it" {
     expect text_of(tab, "flash", ".reading .second") == "{until.with_commas()} µs"
     expect text_of(tab, "flash", ".reading").contains("never uncovered") == (until <= from)
     expect tab.count(part("flash", ".span")) == Int(from < until)
+    expect text_of(tab, "flash", ".exposure") == "{max(until - from, 0).with_commas()} µs"
+
+    // The clock was left at `until`.
+    expect bars(tab, ".in-all")
+      == List.filled_by(strip_count, each => max(seconds[each] - firsts[each], 0))
+    expect bars(tab, ".so-far")
+      == List.filled_by(strip_count, each => max(min(seconds[each], until) - firsts[each], 0))
 
     // The shading is one piece, so the strips that get light have to be next to each other.
     lit = List.filled_by(strip_count, each => each).filter(each => firsts[each] < seconds[each])
@@ -108,5 +121,49 @@ test "the flash counts the strips that the graph has each curtain over" {
     expect count_after(tab, "still hid") == over.count(curtains => curtains.0)
     expect count_after(tab, "had covered") == over.count(curtains => curtains.1)
     expect count_after(tab, "overlapped on") == over.count(curtains => curtains == (true, true))
+  }
+}
+
+test "a flash is safe, in words and on the graph, just while the graph has every strip open" {
+  set_time_limit(240s)
+  tab = open_tab("/")
+  block = part("flash", ".safe-window")
+  var windows = 0
+  for trial in trials().filter(trial => trial.notch >= 15) {
+    set_up(tab, trial)
+    from = line(tab, ".first").max() else panic("it has no line")
+    until = line(tab, ".second").min() else panic("it has no line")
+    for fired in [from - 1, from, until - 1, until] {
+      set_slider(tab, "Time", fired)
+      tab.press_in("Fire the flash now", "enter")
+      is_open = from <= fired < until
+      expect text_of(tab, "flash", ".finding b") == if is_open { "Safe." } else { "Not safe." }
+      expect tab.count(part("flash", ".finding .good")) == Int(is_open)
+    }
+
+    finding = text_of(tab, "flash", ".finding")
+    if from < until {
+      windows += 1
+      expect finding.ends_with("open from {from.with_commas()} until {until.with_commas()} µs.")
+      expect tab.attribute(block, "x") == "{from}"
+      expect tab.attribute(block, "width") == "{until - from}"
+    } else {
+      expect finding.ends_with("never open.") and tab.count(block) == 0
+    }
+  }
+
+  expect windows >= 5
+}
+
+test "each curtain's cloth is on its own side of its edge, and leaves just the slit bare" {
+  tab = open_tab("/")
+  film = tab.bounding_box(part("flash", ".film-outline"))
+  first = tab.bounding_box(part("flash", ".first .cloth"))
+  second = tab.bounding_box(part("flash", ".second .cloth"))
+  expect first.y < film.y and second.y + second.height > film.y + film.height
+
+  // At 10,000 µs and 1/250, the edges are 64.9 and 20.5 strips up.
+  for (y, wanted) in [(first.y + first.height, 64.9), (second.y, 20.5)] {
+    expect (96.0 * (film.y + film.height - y) / film.height - wanted).abs() < 0.3
   }
 }

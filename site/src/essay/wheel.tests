@@ -8,8 +8,8 @@ const print = part("wheel", ".print canvas")
 fn finding(tab: BrowserTab) -> Text { text_of(tab, "wheel", ".finding") }
 
 // Nothing else at the track is nearly as dark as the tire.
-fn is_tire(tab: BrowserTab, x: F64, y: F64) -> Bool {
-  (red, green, blue) = color(tab, print, x, y)
+fn is_tire(tab: BrowserTab, x: F64, y: F64, canvas: Str = print) -> Bool {
+  (red, green, blue) = color(tab, canvas, x, y)
   red + green + blue < 130
 }
 
@@ -73,6 +73,14 @@ test "a slower speed blurs the wheel without straightening it" {
   tab.click("1/30, 160 cm blur")
   expect finding(tab).ends_with("so it leans 21° to the right.")
   expect not is_tire(tab, 216.0, 53.75) and color(tab, print, 216.0, 53.75) != sky
+}
+
+test "the wheel leans on the contact sheet too" {
+  tab = open_at(180)
+  frame = part("wheel", "canvas[aria-label='At 1/1000']")
+  test_tabs.wait(1s)
+  expect [216.0, 144.0].map(x => is_tire(tab, x, 53.75, canvas: frame)) == [true, false]
+  expect [216.0, 144.0].map(x => is_tire(tab, x, 216.25, canvas: frame)) == [false, true]
 }
 
 test "a frame in which the top of the wheel gets no light says that the slit closes" {
