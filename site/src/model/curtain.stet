@@ -83,6 +83,8 @@ proof fn square_grows_with_distance(tension: Tension, one: Strip, other: Strip) 
 
   spec (under, over) = (rounded_down * rounded_down, rounded_up * rounded_up)
   prove tension * under <= inertia * (run_up + one)
+
+  // That was the time rounded down, and this is the one rounded up.
   prove inertia * (run_up + other) < tension * over
 
   // Multiplying each by the other's distance gives them a side in common.

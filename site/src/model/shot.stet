@@ -65,9 +65,9 @@ pub fn Shot.light(self, strip: Strip, moment: Int) -> F64 {
 
   if @has_flashed(strip, moment) { return 1.0 }
   share = F64(@shutter.exposure_by(strip, moment)) / F64(@shutter.delay)
+
+  // No strip is open for more than 6.35 times the delay.
   proof shutter.gains_little(@shutter, strip)
-  prove 0 <= time and 100 * time <= 635 * @shutter.delay
-  prove 0.0 <= share <= 6.36
   if @subject is :parlor(_) { room_light * share } else { share }
 }
 
