@@ -18,47 +18,78 @@ been tried only in Chromium.
 
 ## The rules that it keeps
 
+The proofs are about the model, the painter's calls and a few of the words. None says what a view
+draws, or which shot a view passes on, so each rule below also says what's only tested.
+
 **A strip's exposure is exactly the whole microseconds between its uncovering and its covering, and
 is never negative.** It's proved, for every setting and strip, that the exposure equals a count of
 the microseconds in which the first curtain has reached the strip and the second hasn't. So is the
 part of it that a strip has had at any moment. Where the second curtain gets there first, it's 0.
+It's proved too that a strip's light in daylight is that time as a share of the delay, and that the
+painter never shades a strip by any other amount of light. That the stopwatch, the bars and the
+pixels show it is tested. The pixel test reads all 96 strips, against a plain version of the shutter.
 
 **A curtain's travel depends on its own spring and its own release, and never on the other spring.**
-That's proved of the moment at which each curtain gets to each strip.
+That's proved of the moment at which each curtain gets to each strip, and so is the formula for it.
 
 **The drawing of the camera, the graph and the sentences agree on where each curtain is.** That's
-only tested, by comparing them on the page with generated settings.
+only tested, by comparing them on the page at 65 settings. The formula for the drawn edge is tested
+at every tension and strip.
 
 **A flash is called safe only when the entire frame is open at that instant.** It's proved that the
 verdict is "Safe" exactly when all 96 strips are open, that the safe window holds exactly those
-moments, and that the count of lit strips is 96 exactly then.
+moments, and that the count of lit strips is 96 exactly then. That the page gives the verdict for the
+right moment is tested at both ends of the window, as are the green block and its sentence.
+
+**A safe picture has no dark strip, and one that isn't safe has at least one.** It's proved that,
+from the flash on, every strip has full light exactly when the flash is safe, and that a strip that
+it missed has at most 51%. It's also proved that the painter puts no shade or stripe over a strip
+that the flash lit. Drawing the scene underneath is only tested, by reading all 96 strips on the
+bench and on the contact sheet.
+
+**A flash takes no time.** It's proved that the room is lit in the flash's own microsecond and no
+other, so a flash that isn't safe never shines through a wholly open frame. That the drawing of the
+camera follows this, and that a played shot doesn't skip the flash, is tested.
 
 **Mystery pictures come from the same curtain model as the lessons.** A mystery holds no picture. It
 gives a `Shot`, as a lesson does, and one view paints them all. It's proved that this shot differs
-from a healthy camera's in the culprit's spring and nothing else. That its picture matches the one on
-the lessons' bench is tested, by comparing a sample of pixels.
+from a healthy camera's in the culprit's spring and nothing else, and that the spring is weaker if
+it's tired and stronger if it's overwound. It's proved that the view paints no shot but the one it's
+given, and no wheel but that shot's. That the game gives it the mystery's shot is only tested. One
+mystery of each of the eight kinds, and each healthy picture, is compared with a lesson's bench at
+the same settings, at 288 points across the picture.
+
+**A guess scores exactly when it names the curtain whose spring spoiled the picture.** That's proved
+of each frame's mark and of the score. So is that a frame can't be skipped, that only its first guess
+is kept, and that a guessed frame winds on to the next. Showing the marks and the score is tested, by
+playing from the pictures alone, both rightly and wrongly.
 
 These are proved as well:
 - Matched springs expose every strip equally. If the first is the weaker, no strip gets more than
   the delay, and if the second is, none gets less.
 - The flash's counts are exactly the strips that are lit, those that each curtain is over, and those
   that both are over. Putting them into sentences is only tested.
+- A dark top or a closed slit is diagnosed only if the first spring is the weaker, and a pale top only
+  if the second is. The count of strips with no light is exact. Where there are none, a fault is let
+  off exactly when the top strip is out by under a fifth. The wording is only tested.
+- The commentary says that the whole frame is open exactly when it is.
 - A slit that has closed never opens again further up the film.
 - A frame's caption gives the wheel's blur exactly when every strip of the wheel gets some light.
 - As long as a strip gets some light, its error in microseconds is the same at every delay.
 - In a daylight mystery, the top strip gets under a quarter of its light if the first curtain is to
   blame, and over seven quarters if the second is.
-- A mystery frame can't be skipped, and only its first guess is kept.
+
+The claims on the painter and its view rely on Stet's model of a page, which is experimental.
 
 These are only tested:
-- The formula for a curtain's travel, against times worked out by hand. The proofs above use it, and
-  show only that a curtain never turns back, that a tighter spring is never slower, and that a lead
-  of a millisecond or more is never lost.
 - That a flash mystery can be solved from its picture. The test tries all 36 of them.
-- The size of the wheel's lean and blur, the score, and whether a fault is slight enough to be called
-  unnoticeable.
-- Everything else that's drawn or put into sentences, and all the controls. Page tests read back the
-  figures, the graphs and the pictures' pixels, and play the game from the pictures alone.
+- Which four mysteries a roll is dealt.
+- The size of the wheel's lean and blur, and how dark or pale an amount of light looks.
+- The other figures, sentences and controls, at chosen settings.
+
+The limits on a tension, a delay, a strip and the wheel's speed are checked at run time, where a
+slider sets them. No test reads the colors that come from the style sheets, such as the dark room's
+in the drawing of the camera.
 
 ## When one curtain overtakes the other
 
@@ -81,6 +112,7 @@ every bench, the mystery camera's too.
 
 - The film is 96 level strips, and the curtains climb it. A shutter that ran sideways would stretch a
   rolling wheel, and not lean it.
+- A curtain has got to a strip when its edge passes the strip's middle.
 - Each spring accelerates its curtain steadily from rest. Nothing sticks or bounces, and a flash
   takes no time. A strip is open in the microsecond when it's uncovered, and not in the one when
   it's covered.
