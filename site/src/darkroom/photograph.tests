@@ -116,3 +116,17 @@ test "in daylight, every strip is as dark or as pale as its own time makes it" {
     }
   }
 }
+
+test "a frame that's captioned safe has no dark strip while a slider is still moving" {
+  set_time_limit(120s)
+  tab = open_loaded()
+  set_springs(tab, "flash", 60, 100)
+  wait(1s)
+  for first in 70..=130 by 10 {
+    tab.type(slider("flash", "First spring"), "{first}")
+    wait(30ms)
+  }
+
+  expect tab.is_visible("1/125, Safe")
+  expect not lit_strips(tab, part("flash", "canvas[aria-label='At 1/125']")).has(false)
+}
