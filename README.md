@@ -123,6 +123,8 @@ every bench, the mystery camera's too.
 - The drawing of the camera has the room lit only in the flash's own microsecond. A played shot
   waits there for a tenth of a second, so that it's seen. Scrubbing doesn't.
 - A flash that's fired by hand keeps its moment when the shutter is adjusted, and is judged again.
+- A frame on a contact sheet always has the caption of the picture that it shows. The wheel's frames
+  are slow to paint, so there both wait for a slider to rest. The other sheets follow at once.
 - Nothing is saved. A reload resets the benches and deals a new roll.
 
 ## The code

@@ -9,27 +9,33 @@ pub view ContactSheet(title: Str, shot: Shot, caption: fn(Shot) -> Text, on.choo
     <p class="legend">{title}</p>
     <div class="film">
       for speed in Speed.all {
-        frame = Shot { ..shot, shutter: Shutter { ..shot.shutter, delay: speed.delay } }
-        <button
-          class="plain"
-          aria-label="{speed.mark}, {caption(frame)}"
+        <Frame
+          speed={speed}
+          shot={Shot { ..shot, shutter: Shutter { ..shot.shutter, delay: speed.delay } }}
+          caption={caption}
           aria-pressed={speed.delay == shot.shutter.delay}
           on.click={on.choose(speed.delay)}
-        >
-          <Photograph
-            shot={frame}
-            moment={frame.ends_at()}
-            label="At {speed.mark}"
-            strip_pixels={2}
-            patience={patience(speed)}
-          />
-          <span><b>{speed.mark}</b>" "<span>{caption(frame)}</span></span>
-        </button>
+        />
       }
     </div>
   </div>
 }
 
-// Six blurred wheels are too slow to paint at every step of a slider. So the frames wait for it to
-// rest, and then take turns.
-fn patience(speed: Speed) -> Duration { 80ms + 20ms * Int(speed) }
+view Frame(speed: Speed, shot: Shot, caption: fn(Shot) -> Text, ...button) {
+  // The picture and the caption both come from this, so neither gets ahead of the other.
+  var shown = shot
+
+  task catch_up {
+    restart on shot
+
+    // Six blurred wheels are too slow to paint at every step of a slider. So those frames wait for
+    // it to rest, and then take turns.
+    if shot.subject is :track(_) { await sleep(80ms + 20ms * Int(speed)) }
+    @shown = shot
+  }
+
+  <button class="plain" aria-label="{speed.mark}, {caption(@shown)}" ...>
+    <Photograph shot={@shown} moment={@shown.ends_at()} label="At {speed.mark}" strip_pixels={2}/>
+    <span><b>{speed.mark}</b>" "<span>{caption(@shown)}</span></span>
+  </button>
+}

@@ -5,15 +5,8 @@ import ../model/shot { Shot }
 import ./artwork
 import ./develop { develop }
 
-// Each strip is a whole number of pixels high, so that no seams show between them. A picture with
-// `patience` isn't painted until its shot has stayed the same for that long.
-pub view Photograph(
-  shot: Shot,
-  moment: Int,
-  label: Str,
-  strip_pixels: Int = 8,
-  patience: Duration? = none,
-) {
+// Each strip is a whole number of pixels high, so that no seams show between them.
+pub view Photograph(shot: Shot, moment: Int, label: Str, strip_pixels: Int = 8) {
   var pen: CanvasRenderingContext2D? = none
 
   claim before develop(_, _, painted, until) { painted == shot and until == moment }
@@ -21,7 +14,6 @@ pub view Photograph(
   task paint {
     restart on shot, moment, @pen, artwork.artwork
 
-    if patience is some(time) { await sleep(time) }
     if @pen is some(pen) and artwork.artwork is some(art) { develop(pen, art, shot, moment) }
   }
 

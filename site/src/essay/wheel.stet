@@ -32,13 +32,19 @@ pub view WheelLesson() {
         <ContactSheet
           title="The same wheel at every speed"
           shot={@shot}
-          caption={frame => words.smear(frame.shutter, @speed)}
+          caption={blur_caption}
           on.choose={@shutter.delay = value}
         />
       }
     </Bench>
     <Explanation/>
   </section>
+}
+
+// A frame may be behind the slider, so this goes by the frame's own speed.
+fn blur_caption(frame: Shot) -> Text {
+  :track(speed) = frame.subject else panic("this sheet has only wheels")
+  words.smear(frame.shutter, speed)
 }
 
 view Introduction() {

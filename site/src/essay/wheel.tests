@@ -1,9 +1,10 @@
-import test_tabs { BrowserTab, open_tab }
+import test_tabs { BrowserTab, open_tab, wait }
 import ../helpers { becomes_color, color, part, set_springs, sky, slider, text_of }
 
 with test_tabs
 
 const print = part("wheel", ".print canvas")
+const sheet_settles_in = 200ms
 
 fn finding(tab: BrowserTab) -> Text { text_of(tab, "wheel", ".finding") }
 
@@ -17,6 +18,7 @@ fn open_at(speed: Int) -> BrowserTab {
   tab = open_tab("/")
   tab.type(slider("wheel", "Wheel"), "{speed}")
   expect becomes_color(tab, print, 5.0, 5.0, sky)
+  wait(sheet_settles_in)
   tab
 }
 
@@ -78,7 +80,6 @@ test "a slower speed blurs the wheel without straightening it" {
 test "the wheel leans on the contact sheet too" {
   tab = open_at(180)
   frame = part("wheel", "canvas[aria-label='At 1/1000']")
-  test_tabs.wait(1s)
   expect [216.0, 144.0].map(x => is_tire(tab, x, 53.75, canvas: frame)) == [true, false]
   expect [216.0, 144.0].map(x => is_tire(tab, x, 216.25, canvas: frame)) == [false, true]
 }
@@ -86,10 +87,20 @@ test "the wheel leans on the contact sheet too" {
 test "a frame in which the top of the wheel gets no light says that the slit closes" {
   tab = open_at(160)
   set_springs(tab, "wheel", 60, 140)
+  wait(sheet_settles_in)
   expect text_of(tab, "wheel", ".sheet span span")
     == "slit closes | slit closes | slit closes | 19 cm blur | 55 cm blur | 126 cm blur"
 
   // Here the slit closes too, but above the wheel. The hub gets 311 µs.
   set_springs(tab, "wheel", 85, 100)
+  wait(sheet_settles_in)
   expect tab.is_visible("1/1000, 1 cm blur")
+}
+
+test "a frame that hasn't been painted again keeps the blur of the wheel that it shows" {
+  tab = open_at(180)
+  tab.type(slider("wheel", "Wheel"), "0")
+  expect tab.is_visible("1/30, 160 cm blur")
+  wait(sheet_settles_in)
+  expect tab.is_visible("1/30, 0 cm blur")
 }
