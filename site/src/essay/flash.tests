@@ -139,3 +139,12 @@ test "a played shot waits at the flash, and then goes on" {
   expect seen.size >= 2 and seen.all(clock => clock == "11,901 µs")
   expect (tab.value(slider("flash", "Time")).to_int() else 0) > 13_000
 }
+
+test "when the camera times a safe flash, the first curtain is drawn clear of the film" {
+  tab = open_tab("/")
+  tab.click("1/60, Safe")
+  expect finding(tab).starts_with("Safe. At 12,000 µs") and is_room_lit(tab, "flash")
+
+  // The cloth is above its edge, and the top of the film is 14 units down.
+  expect tab.attribute(part("flash", ".curtain.first"), "transform") == "translate(0 14.0)"
+}
