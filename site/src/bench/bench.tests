@@ -124,7 +124,7 @@ test "the flash counts the strips that the graph has each curtain over" {
   }
 }
 
-test "a flash is safe, in words and on the graph, just while the graph has every strip open" {
+test "a flash is safe, in words and in both drawings, just while the graph has every strip open" {
   set_time_limit(240s)
   tab = open_tab("/")
   block = part("flash", ".safe-window")
@@ -144,6 +144,14 @@ test "a flash is safe, in words and on the graph, just while the graph has every
     finding = text_of(tab, "flash", ".finding")
     if from < until {
       windows += 1
+
+      // The camera has no cloth over the film at either end of the window, and some just outside
+      // it.
+      expect drawn_height(tab, ".first", from - 10) < 96.0 <= drawn_height(tab, ".first", from)
+      expect drawn_height(tab, ".second", until - 1)
+        <= 0.0
+        < drawn_height(tab, ".second", until + 10)
+
       expect finding.ends_with("open from {from.with_commas()} until {until.with_commas()} µs.")
       expect tab.attribute(block, "x") == "{from}"
       expect tab.attribute(block, "width") == "{until - from}"

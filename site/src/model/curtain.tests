@@ -15,6 +15,18 @@ test "the edge that's drawn passes a strip's middle in the microsecond that's co
   }
 }
 
+test "an edge is drawn over the film just while it has passed some strips and not others" {
+  for tension in weakest_tension..=strongest_tension {
+    (enters, leaves) = (time_to_reach(tension, bottom_strip), time_to_reach(tension, top_strip))
+    for time in 0..16_000 {
+      // A strip counts as passed for all of the microsecond in which the edge gets to it.
+      height = edge_height(tension, time + 1)
+      expect (height > 0.0) == (time >= enters)
+      expect (height > F64(strip_count)) == (time >= leaves)
+    }
+  }
+}
+
 test "a curtain waits below the film until it's released" {
   expect edge_height(100, -500) == -4.5 and edge_height(100, 0) == -4.5
 }
