@@ -112,7 +112,8 @@ every bench, the mystery camera's too.
 
 - The film is 96 level strips, and the curtains climb it. A shutter that ran sideways would stretch a
   rolling wheel, and not lean it.
-- A curtain has got to a strip when its edge passes the strip's middle.
+- A curtain gets to the bottom strip as its edge enters the film, to the top strip as it clears the
+  film, and to the rest at even steps between. So no cloth is drawn over a frame that's called open.
 - Each spring accelerates its curtain steadily from rest. Nothing sticks or bounces, and a flash
   takes no time. A strip is open in the microsecond when it's uncovered, and not in the one when
   it's covered.

@@ -60,6 +60,16 @@ fn drawn_height(tab: BrowserTab, curtain: Str, moment: Int) -> F64 {
   (254.0 - y) / 2.5
 }
 
+// How many strips above the bottom of the film the graph has its points for a strip.
+fn graphed_height(tab: BrowserTab, strip: Strip) -> F64 {
+  view_box = tab.attribute(part("flash", ".chart > svg"), "viewBox") else ""
+  [_, top, _, height] = view_box.words().list().filter_map(figure => figure.to_float()) else {
+    panic("it has no view box")
+  }
+
+  96.0 * (top + height - (95.5 - F64(strip))) / height
+}
+
 // The length of each strip's bar, from the bottom up.
 fn bars(tab: BrowserTab, kind: Str) -> List<Int> {
   outline = tab.attribute(part("flash", kind), "d") else panic("it has no outline")
@@ -75,9 +85,9 @@ test "the graph and the stopwatch have each curtain where the camera shows it" {
     (from, until) = (firsts[trial.strip], seconds[trial.strip])
 
     // An edge is drawn to within 0.02 of a strip, and moves at most that far in a microsecond.
-    middle = F64(trial.strip) + 0.5
-    expect (drawn_height(tab, ".first", from) - middle).abs() < 0.04
-    expect (drawn_height(tab, ".second", until) - middle).abs() < 0.04
+    level = graphed_height(tab, trial.strip)
+    expect (drawn_height(tab, ".first", from) - level).abs() < 0.04
+    expect (drawn_height(tab, ".second", until) - level).abs() < 0.04
 
     expect text_of(tab, "flash", ".reading .first") == "{from.with_commas()} µs"
     expect text_of(tab, "flash", ".reading .second") == "{until.with_commas()} µs"
@@ -170,8 +180,8 @@ test "each curtain's cloth is on its own side of its edge, and leaves just the s
   second = tab.bounding_box(part("flash", ".second .cloth"))
   expect first.y < film.y and second.y + second.height > film.y + film.height
 
-  // At 10,000 µs and 1/250, the edges are 64.9 and 20.5 strips up.
-  for (y, wanted) in [(first.y + first.height, 64.9), (second.y, 20.5)] {
+  // At 10,000 µs and 1/250, the edges are 65.1 and 20.2 strips up.
+  for (y, wanted) in [(first.y + first.height, 65.1), (second.y, 20.2)] {
     expect (96.0 * (film.y + film.height - y) / film.height - wanted).abs() < 0.3
   }
 }

@@ -22,8 +22,9 @@ pub view Chart(shot: Shot, strip: Strip, player: playback) {
   }
 
   <div class="chart">
+    // As in the camera, a curtain that has got to an outer strip is at the film's very edge.
     <svg
-      viewBox="0 0 {@end} {strip_count}"
+      viewBox="0 {middle_of(top_strip)} {@end} {top_strip}"
       preserveAspectRatio="none"
       role="img"
       aria-label="A graph of each curtain’s height against time"

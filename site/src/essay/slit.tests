@@ -14,9 +14,9 @@ test "the page opens in mid-travel, with each curtain where its spring has broug
   expect clock(tab) == "10,000 µs"
   expect tab.name_of(part("slit", ".gate")) == "The curtains, with 25 of 96 strips open"
 
-  // The edges are 64.9 and 39.9 strips up, at 2.5 units each from 254.
-  expect tab.attribute(part("slit", ".curtain.first"), "transform") == "translate(0 91.6)"
-  expect tab.attribute(part("slit", ".curtain.second"), "transform") == "translate(0 154.1)"
+  // The edges are 65.1 and 39.9 strips up, at 2.5 units each from 254.
+  expect tab.attribute(part("slit", ".curtain.first"), "transform") == "translate(0 91.2)"
+  expect tab.attribute(part("slit", ".curtain.second"), "transform") == "translate(0 154.4)"
 }
 
 test "a release plays the whole shot in five seconds, and can be played again" {

@@ -122,9 +122,9 @@ test "each curtain is drawn by its own spring" {
   tab = open_tab("/")
   tab.type(slider("springs", "Time"), "10000")
 
-  // The edges are 55.9 and 51.75 strips up.
-  expect tab.attribute(part("springs", ".curtain.first"), "transform") == "translate(0 114.2)"
-  expect tab.attribute(part("springs", ".curtain.second"), "transform") == "translate(0 124.6)"
+  // The edges are 56.0 and 51.8 strips up.
+  expect tab.attribute(part("springs", ".curtain.first"), "transform") == "translate(0 114.0)"
+  expect tab.attribute(part("springs", ".curtain.second"), "transform") == "translate(0 124.5)"
 }
 
 test "the bars and the graph are drawn from each strip's own times" {

@@ -15,14 +15,14 @@ pub const strongest_tension = 140
 
 pub type Tension = Int where weakest_tension <= it <= strongest_tension
 
-// A curtain starts from rest, this many strips below the middle of the bottom strip.
+// A curtain starts from rest, this many strips before it gets to the bottom strip.
 const run_up = 5
 
 // This is chosen so that a factory spring brings its curtain to the top strip in 12 ms.
 const inertia = 144_000_000
 
-// The time from a curtain's release until its edge passes the middle of a strip. A steady pull
-// gives a steady acceleration, so the distance grows with the square of the time.
+// The time from a curtain's release until its edge gets to a strip. A steady pull gives a steady
+// acceleration, so the distance grows with the square of the time.
 pub fn time_to_reach(tension: Tension, strip: Strip) -> Int {
   claim 0 < result < 16_000
 
@@ -30,10 +30,12 @@ pub fn time_to_reach(tension: Tension, strip: Strip) -> Int {
 }
 
 // How many strips above the bottom of the film the edge is, some time after its release. This is
-// the same motion, for drawing a curtain between one strip and the next.
+// the same motion, for drawing a curtain between one strip and the next. It's scaled so that the
+// edge enters the film as it gets to the bottom strip, and clears it as it gets to the top one.
 pub fn edge_height(tension: Tension, since_release: Int) -> F64 {
   time = F64(max(since_release, 0))
-  time * time * F64(tension) / F64(inertia) - F64(run_up) + 0.5
+  strips_passed = time * time * F64(tension) / F64(inertia) - F64(run_up)
+  strips_passed * F64(strip_count) / F64(top_strip)
 }
 
 // Every other claim measures time by `time_to_reach`, so this pins it down in figures of its own.

@@ -5,12 +5,13 @@ expect time_to_reach(100, top_strip) == 12_000
 expect time_to_reach(64, top_strip) == 15_000
 expect time_to_reach(121, top_strip) == 10_909
 
-test "the edge that's drawn passes a strip's middle in the microsecond that's counted" {
+test "the edge that's drawn gets to a strip in the microsecond that's counted" {
   for tension in weakest_tension..=strongest_tension {
     for strip in 0..strip_count {
       time = time_to_reach(tension, strip)
-      middle = F64(strip) + 0.5
-      expect edge_height(tension, time) <= middle < edge_height(tension, time + 1)
+      level = F64(strip) * 96.0 / 95.0
+      expect F64(strip) <= level <= F64(strip + 1)
+      expect edge_height(tension, time) <= level < edge_height(tension, time + 1)
     }
   }
 }
@@ -28,5 +29,5 @@ test "an edge is drawn over the film just while it has passed some strips and no
 }
 
 test "a curtain waits below the film until it's released" {
-  expect edge_height(100, -500) == -4.5 and edge_height(100, 0) == -4.5
+  expect [-500, 0].map(time => edge_height(100, time).to_fixed(2)) == ["-5.05", "-5.05"]
 }
