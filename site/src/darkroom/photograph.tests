@@ -56,6 +56,7 @@ test "a flash picture is lit on just the strips that were open, and is safe if t
     (Camera { first: 127, second: 100, delay: 8_000 }, 10_660, "Safe."),
     (Camera { first: 80, second: 90, delay: 2_000 }, 9_000, "Not safe."),
     (Camera { first: 70, second: 100, delay: 1_000 }, 10_000, "Not safe."),
+    (Camera { first: 140, second: 60, delay: 1_000 }, 4_000, "Not safe."),
   ] {
     set_up(tab, "flash", camera)
     tab.type(slider("flash", "Time"), "{fired}")
