@@ -61,7 +61,7 @@ pub fn Shot.light(self, strip: Strip, moment: Int) -> F64 {
   // In the parlor, it's all that's needed if the flash reached the strip. If not, the room's own
   // light can't be taken for the flash, however long the slit lingers.
   claim if @has_flashed(strip, moment) { result == 1.0 }
-  claim if @subject is :parlor(_) and not @has_flashed(strip, moment) { 0.0 <= result <= 0.51 }
+  claim if @subject is :parlor(_) and not @has_flashed(strip, moment) { 0.0 <= result <= 0.1 }
 
   if @has_flashed(strip, moment) { return 1.0 }
   share = F64(@shutter.exposure_by(strip, moment)) / F64(@shutter.delay)
