@@ -43,7 +43,7 @@ right moment is tested at both ends of the window, as are the green block and it
 
 **A safe picture has no dark strip, and one that isn't safe has at least one.** It's proved that,
 from the flash on, every strip has full light exactly when the flash is safe, and that a strip that
-it missed has at most 51%. It's also proved that the painter puts no shade or stripe over a strip
+it missed has at most a tenth. It's also proved that the painter puts no shade or stripe over a strip
 that the flash lit. Drawing the scene underneath is only tested, by reading all 96 strips on the
 bench and on the contact sheet.
 
@@ -119,6 +119,8 @@ every bench, the mystery camera's too.
   it's covered.
 - The aperture follows the delay, so a healthy picture is equally bright at every speed. How dark or
   pale a wrong exposure looks was chosen by eye.
+- The parlor's own light stops adding up once a strip has been open for the delay. On real film, a
+  slit that gaped would let the dark room show through the flash's black bars.
 - In daylight, an overwound spring looks like the other one being tired. So daylight mysteries have
   only tired springs, and say so. Flash mysteries can have either fault.
 - The drawing of the camera has the room lit only in the flash's own microsecond. A played shot

@@ -38,8 +38,8 @@ fn margin(strip: Int) -> F64 {
   if strip % 2 == 0 { 5.0 } else { 355.0 }
 }
 
-// In its margins, the parlor's darkest color adds up to 286 under the flash. With these springs,
-// its brightest stays under 200 without it.
+// In its margins, the parlor's darkest color adds up to 286 under the flash. Its brightest stays
+// under 100 without it.
 fn lit_strips(tab: BrowserTab, canvas: Str) -> List<Bool> {
   strip_colors(tab, canvas, margin).map(found => found.r + found.g + found.b > 250)
 }

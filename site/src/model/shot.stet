@@ -13,7 +13,7 @@ pub data Shot { shutter: Shutter, subject: Subject }
 const shortest_timeline = 16_000
 const timeline_step = 4_000
 
-// The parlor's own light, as a share of a correct exposure.
+// The most that the parlor's own light gives a strip, as a share of a correct exposure.
 const room_light = 0.08
 
 pub fn Shot.flash_at(self) -> Int? {
@@ -65,10 +65,7 @@ pub fn Shot.light(self, strip: Strip, moment: Int) -> F64 {
 
   if @has_flashed(strip, moment) { return 1.0 }
   share = F64(@shutter.exposure_by(strip, moment)) / F64(@shutter.delay)
-
-  // No strip is open for more than 6.35 times the delay.
-  proof shutter.gains_little(@shutter, strip)
-  if @subject is :parlor(_) { room_light * share } else { share }
+  if @subject is :parlor(_) { room_light * min(share, 1.0) } else { share }
 }
 
 // The finished picture is lit by the flash from edge to edge exactly when that flash is called

@@ -148,20 +148,6 @@ pub proof fn stays_closed(shutter: Shutter, lower: Strip, higher: Strip) {
   }
 }
 
-// Even the worst pair of springs adds only so much to a strip's time.
-pub proof fn gains_little(shutter: Shutter, strip: Strip) {
-  claim shutter.exposure(strip) <= shutter.delay + 5_350
-
-  // The worst is the strongest first spring with the weakest second one, at the top strip.
-  spec (weakest, strongest) = (curtain.weakest_tension, curtain.strongest_tension)
-  curtain.tighter_is_never_slower(shutter.first_tension, strongest, strip)
-  curtain.tighter_is_never_slower(weakest, shutter.second_tension, strip)
-  if strip < top_strip
-      and time_to_reach(weakest, strip) - time_to_reach(strongest, strip) >= 1_000 {
-    curtain.a_lead_only_grows(weakest, strongest, strip, top_strip)
-  }
-}
-
 // Springs that match give an even picture, however weak or strong they both are.
 pub proof fn matched_springs_expose_evenly(shutter: Shutter, strip: Strip) {
   require shutter.first_tension == shutter.second_tension
