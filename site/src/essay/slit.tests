@@ -73,6 +73,18 @@ test "the arrow keys step through time, and stop at its ends" {
   expect clock(tab) == "16,000 µs"
 }
 
+test "every arrow key moves by 100 µs, or by one with Shift" {
+  tab = open_tab("/")
+  time = slider("slit", "Time")
+  for (key, direction) in [("right", 1), ("up", 1), ("left", -1), ("down", -1)] {
+    for (held, step) in [("", 100), ("shift+", 1)] {
+      tab.type(time, "5000")
+      tab.press_in(time, "{held}{key}")
+      expect now(tab) == 5_000 + direction * step
+    }
+  }
+}
+
 test "the picture builds up from the bottom, and comes undone when time runs back" {
   tab = open_tab("/")
   print = part("slit", ".print canvas")
