@@ -4,9 +4,9 @@ An interactive essay, in a camera repairer's voice, about faults that appear onl
 speeds. It slows down a shutter in which one curtain uncovers the film and a second chases it.
 
 Drag the graph or the slider under it to scrub through time, and watch a picture build up strip by
-strip. The arrow keys move that slider by 100 µs. Change the springs and the delay, fire a flash in
-mid-travel, and photograph a rolling wheel. Then guess which curtain spoiled each of four mystery
-frames, and mend the cameras that took them.
+strip. The arrow keys move that slider by 100 µs, or by 1 µs with Shift. Change the springs and the
+delay, fire a flash in mid-travel, and photograph a rolling wheel. Then guess which curtain spoiled
+each of four mystery frames, and mend the cameras that took them.
 
 It's a web page with no server, written in Stet. Stet's pages are experimental, and this one has
 been tried only in Chromium.

@@ -30,5 +30,7 @@ pub view TimeSlider(player: playback) {
     on.input={player.seek(value)}
     on.keydown.left.prevent={player.seek(player.moment - key_step)}
     on.keydown.right.prevent={player.seek(player.moment + key_step)}
+    on.keydown.down.prevent={player.seek(player.moment - key_step)}
+    on.keydown.up.prevent={player.seek(player.moment + key_step)}
   />
 }
