@@ -16,3 +16,10 @@ expect solution(tight_second)
 expect describe(tired_second.shot()) == "paler toward the top"
 expect describe(tired_second.healthy_shot()) == "evenly lit"
 expect describe(tired_first.shot()) == "lit from strip 41 up to strip 51"
+
+// An overwound spring would otherwise be as good an answer, and the guess would be unfair.
+test "a note says that a spring can only be tired, just where it can't be overwound" {
+  scene = each(Scene.harbor, :track, :parlor)
+  expect note(scene).contains("can only have grown tired") == (scene != :parlor)
+  expect note(scene).contains("wound too tight") == (scene == :parlor)
+}
