@@ -8,7 +8,7 @@ import ../words { microseconds }
 
 pub table note(scene: Scene) -> Str {
   :harbor => "Found in an attic, and never opened. Its springs can only have grown tired. Shot at 1/1000."
-  :track  => "One careful owner, who never let a screwdriver near it. Shot at 1/1000."
+  :track  => "One careful owner, who never let a screwdriver near it, so its springs can only have grown tired. Shot at 1/1000."
   :parlor => "Someone’s been inside this one, so a spring may be tired or wound too tight. I fired a flash in mid-travel, at 1/500."
 }
 
