@@ -1,0 +1,88 @@
+"""Opens the built site in Chromium, for what a page test can't see: what the style sheets do."""
+
+import contextlib
+import functools
+import http.server
+import json
+import os
+import shutil
+import subprocess
+import tempfile
+import threading
+
+
+class QuietHandler(http.server.SimpleHTTPRequestHandler):
+    def log_message(self, *_):
+        pass
+
+
+class Tab:
+    """Speaks the DevTools protocol, in which each message is JSON and ends with a zero byte."""
+
+    def __init__(self, browser):
+        self.browser, self.unread, self.last_id, self.session = browser, b"", 0, {}
+        target = self.call("Target.createTarget", url="about:blank")
+        self.session = self.call("Target.attachToTarget", flatten=True, **target)
+
+    def call(self, method, **params):
+        self.last_id += 1
+        message = {"id": self.last_id, "method": method, "params": params, **self.session}
+        self.browser.stdin.write(json.dumps(message).encode() + b"\0")
+        self.browser.stdin.flush()
+        while (reply := self.receive()).get("id") != self.last_id:
+            pass
+        assert "result" in reply, reply
+        return reply["result"]
+
+    def receive(self):
+        while b"\0" not in self.unread:
+            more = self.browser.stdout.read1()
+            assert more, "Chromium has stopped"
+            self.unread += more
+        message, self.unread = self.unread.split(b"\0", 1)
+        return json.loads(message)
+
+    def run(self, script):
+        reply = self.call("Runtime.evaluate", expression=script, returnByValue=True, awaitPromise=True)
+        assert "exceptionDetails" not in reply, reply
+        return reply["result"].get("value")
+
+    def wait_for(self, condition):
+        self.run(f"(async () => {{ while (!({condition})) await new Promise(requestAnimationFrame) }})()")
+
+
+@contextlib.contextmanager
+def open_site():
+    files = functools.partial(QuietHandler, directory=os.environ["SITE"])
+    server = http.server.ThreadingHTTPServer(("127.0.0.1", 0), files)
+    threading.Thread(target=server.serve_forever, daemon=True).start()
+
+    chromium = os.environ.get("CHROME_PATH") or shutil.which("chromium") or "google-chrome"
+    with tempfile.TemporaryDirectory(ignore_cleanup_errors=True) as profile:
+        flags = ["--headless", "--remote-debugging-pipe", f"--user-data-dir={profile}"]
+        if os.geteuid() == 0:
+            flags.append("--no-sandbox")  # Chromium won't start as root with its sandbox.
+
+        # Chromium reads the protocol from descriptor 3, and writes it to 4.
+        browser = subprocess.Popen(
+            ["sh", "-c", 'exec "$@" 3<&0 4>&1 </dev/null >/dev/null 2>&1', "sh", chromium, *flags],
+            stdin=subprocess.PIPE,
+            stdout=subprocess.PIPE,
+        )
+        time_limit = threading.Timer(180, browser.kill)
+        time_limit.start()
+        try:
+            tab = Tab(browser)
+            tab.call("Emulation.setDeviceMetricsOverride", width=1200, height=900, deviceScaleFactor=1, mobile=False)
+            tab.call("Page.enable")
+            tab.call("Page.navigate", url=f"http://127.0.0.1:{server.server_port}/")
+            while tab.receive().get("method") != "Page.loadEventFired":
+                pass
+
+            # The last picture on the page is blank until the artwork has loaded.
+            tab.wait_for("document.querySelector('.healthy canvas')?.getContext('2d').getImageData(0, 0, 1, 1).data[3]")
+            yield tab
+        finally:
+            time_limit.cancel()
+            browser.terminate()
+            browser.wait()
