@@ -24,8 +24,25 @@ def shows_its_focus(tab):
     return picture_after("blur") != picture_after("focus")
 
 
-with open_site() as tab:
-    while tab.run("document.activeElement.ariaLabel") != "Strip":
+def tab_through(tab, first):
+    """Visits every stop from this one on, and gives its name and whether it shows its focus."""
+    tab.run(f"document.querySelector('{first}').focus()")
+    while name := tab.run("""
+      control = document.activeElement;
+      control != document.body && (control.ariaLabel ?? control.textContent)
+    """):
+        yield name, shows_its_focus(tab)
         press_tab(tab)
 
-    assert shows_its_focus(tab), "the strip's slider looks the same with the focus as without it"
+
+with open_site() as tab:
+    stops = list(tab_through(tab, "nav a"))
+
+    # A guess brings out the rest of the controls.
+    tab.run("document.querySelector('.guesses button').click()")
+    tab.wait_for("document.querySelector('#mystery .picker')")
+    stops += tab_through(tab, ".outcome button")
+
+assert {"Dark edges", "Strip", "Give me a hint", "Next frame"} <= {name for name, _ in stops}, stops
+hidden = [name for name, is_shown in stops if not is_shown]
+assert not hidden, f"these look the same with the focus as without it: {hidden}"
