@@ -13,6 +13,7 @@ been tried only in Chromium.
 
     stet run --watch    # serves it at http://127.0.0.1:8080
     stet test           # needs Node 22.15 or later, and Chromium
+    stet test --scripts # also checks the style sheets, and needs Python 3.10
     stet prove
     stet release        # writes site/dist, to be served at the top of a site
 

@@ -26,6 +26,9 @@
   cursor: ns-resize;
 }
 
+/* The look puts a slider's focus ring on its thumb, where the arrow's shape would cut it off. */
+.picker:focus-visible { outline: 2px solid var(--light); outline-offset: -3px; }
+
 .picker::-webkit-slider-thumb {
   appearance: none;
   width: 14px;
