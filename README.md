@@ -89,8 +89,11 @@ These are only tested:
 - The other figures, sentences and controls, at chosen settings.
 
 The limits on a tension, a delay, a strip and the wheel's speed are checked at run time, where a
-slider sets them. No test reads the colors that come from the style sheets, such as the dark room's
-in the drawing of the camera.
+slider sets them.
+
+Two scripts in test/ look at what the style sheets do. One sees that every control shows its focus.
+The other reads the colors that mean something: each curtain's, a flash's verdict and the dark
+room's. No test reads the rest.
 
 ## When one curtain overtakes the other
 
