@@ -84,6 +84,7 @@ The claims on the painter and its view rely on Stet's model of a page, which is 
 
 These are only tested:
 - That a flash mystery can be solved from its picture. The test tries all 36 of them.
+- That a mystery can be solved from the description that a screen reader gives.
 - Which four mysteries a roll is dealt.
 - The size of the wheel's lean and blur, and how dark or pale an amount of light looks.
 - The other figures, sentences and controls, at chosen settings.

@@ -167,6 +167,18 @@ test "the contact sheet shows the fault only at fast speeds, and sets the dial" 
   expect becomes_color(tab, part("springs", "canvas[aria-label='At 1/500']"), 5.0, 1.0, sky)
 }
 
+test "the contact sheet also names a pale top and a slit that closes" {
+  tab = open_tab("/")
+
+  // At 80%, a curtain gets to the top strip 1,416 µs late.
+  set_springs(tab, "springs", 100, 80)
+  expect sheet(tab)[..4]
+    == ["1/1000 pale top", "1/500 pale top", "1/250 pale top", "1/125 looks fine"]
+  set_springs(tab, "springs", 80, 100)
+  expect sheet(tab)[..4]
+    == ["1/1000 slit closes", "1/500 dark top", "1/250 dark top", "1/125 looks fine"]
+}
+
 test "a spring can be changed while the shot plays, and other benches are left alone" {
   set_time_limit(120s)
   tab = open_tab("/")

@@ -53,11 +53,12 @@ test "a wheel that stands still comes out round" {
   expect not is_tire(tab, 216.0, 53.75)
 }
 
-test "inside the camera, the wheel is where it is at that moment" {
+test "inside the camera, the wheel and its ghost are where it is at that moment" {
   tab = open_at(180)
   tab.type(slider("wheel", "Time"), "9638")
-  expect tab.attribute(part("wheel", ".wheel image"), "transform")
-    == "translate(190.0 135) rotate(6.7)"
+  for drawn in [".wheel image", ".ghost-wheel image"] {
+    expect tab.attribute(part("wheel", drawn), "transform") == "translate(190.0 135) rotate(6.7)"
+  }
 }
 
 test "tired springs add to the lean, unless the slit closes" {

@@ -23,3 +23,16 @@ test "a note says that a spring can only be tired, just where it can't be overwo
   expect note(scene).contains("can only have grown tired") == (scene != :parlor)
   expect note(scene).contains("wound too tight") == (scene == :parlor)
 }
+
+test "every daylight mystery is described and explained as the lesson would have it" {
+  (scene, drift) = (each(Scene.harbor, :track), each(12..=20))
+  first = Mystery { scene, culprit: :first, fault: :tired, drift }
+  second = Mystery { ..first, culprit: :second }
+
+  // The slit closes before the top once the first spring is down to 85%.
+  expect describe(first.shot())
+    == if drift < 15 { "darker toward the top" } else { "fading to black at the top" }
+  expect describe(second.shot()) == "paler toward the top"
+  expect solution(first).contains("The slit narrowed")
+  expect solution(second).contains("The slit widened")
+}

@@ -185,3 +185,23 @@ test "a reader who always blames the healthy curtain never scores, whatever the 
     tab.click("Load a new roll")
   }
 }
+
+test "a reader who can't see the pictures solves every frame from their descriptions" {
+  set_time_limit(120s)
+  tab = open_tab("/")
+  for _ in 0..3 {
+    for frame in 1..=4 {
+      told = tab.name_of(spoiled)
+      if frame <= 2 {
+        expect tab.name_of(healthy).ends_with("evenly lit")
+        answer(tab, if told.contains("paler") { :second } else { :first })
+      } else {
+        expect tab.name_of(healthy).ends_with("lit from strip 41 up to strip 65")
+        answer(tab, if told.ends_with("up to strip 65") { :second } else { :first })
+      }
+
+      expect text_of(tab, "mystery", ".solution").starts_with("Right.")
+      tab.click(if frame < 4 { "Next frame" } else { "Load a new roll" })
+    }
+  }
+}
