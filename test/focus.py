@@ -36,6 +36,8 @@ def tab_through(tab, first):
 
 
 with open_site() as tab:
+    # Otherwise, tabbing past the last control takes the focus out of the window.
+    tab.call("Emulation.setFocusEmulationEnabled", enabled=True)
     stops = list(tab_through(tab, "nav a"))
 
     # A guess brings out the rest of the controls.
