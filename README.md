@@ -40,13 +40,14 @@ at every tension and strip.
 **A flash is called safe only when the entire frame is open at that instant.** It's proved that the
 verdict is "Safe" exactly when all 96 strips are open, that the safe window holds exactly those
 moments, and that the count of lit strips is 96 exactly then. That the page gives the verdict for the
-right moment is tested at both ends of the window, as are the green block and its sentence.
+right moment is tested at both ends of the window, as are the green block and its sentence. So
+is that the drawing of the camera then has no cloth over the film.
 
 **A safe picture has no dark strip, and one that isn't safe has at least one.** It's proved that,
 from the flash on, every strip has full light exactly when the flash is safe, and that a strip that
 it missed has at most a tenth. It's also proved that the painter puts no shade or stripe over a strip
 that the flash lit. Drawing the scene underneath is only tested, by reading all 96 strips on the
-bench and on the contact sheet.
+bench and on the contact sheet. So is that a sheet's pictures keep in step with their captions.
 
 **A flash takes no time.** It's proved that the room is lit in the flash's own microsecond and no
 other, so a flash that isn't safe never shines through a wholly open frame. That the drawing of the
