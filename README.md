@@ -97,6 +97,27 @@ Two scripts in test/ look at what the style sheets do. One sees that every contr
 The other reads the colors that mean something: each curtain's, a flash's verdict and the dark
 room's. No test reads the rest.
 
+## On the tester
+
+The last chapter is for a customer's own camera. The repairer enters two readings, and sends her a
+link to the report. **It models one make of shutter, and other makes' readings don't apply.**
+
+- A reading is a curtain's travel time, from reaching the bottom strip to reaching the top one. It's
+  in milliseconds, with up to two decimals, from 7.87 to 12.03. It sets that spring alone, to the
+  whole percent whose travel time is nearest, and to the weaker on a tie. Any other entry leaves the
+  camera as it was, with a message. A spring's slider puts its time in the field, halves rounded up.
+- The report has a row for each marked speed. It gives the exposures of strips 1, 48 and 96, in
+  microseconds and in stops, and whether a flash that the camera times is safe. A speed passes if
+  all 96 strips differ from the delay by less than a fifth of it.
+- The advice names the fastest marked speed that passes, or is safe, along with every slower one.
+  Nothing in the report depends on the bench's delay or moment.
+- A link ends as in `?first=87&second=100&name=Zorki#tester`, and opens that camera at 1/1000. The
+  name is optional, and has up to 40 characters. Other parameters are ignored. A link that's shown
+  is never for an earlier camera.
+- A link is damaged if it has any of those three, and either lacks a spring, or has one that isn't a
+  whole number from 60 to 140, or has too long a name. It opens the unnamed factory camera, under a
+  notice that stays until a spring is changed.
+
 ## When one curtain overtakes the other
 
 If the first spring is weak enough beside the second, the second curtain catches up and the slit
@@ -129,6 +150,7 @@ every bench, the mystery camera's too.
   slit that gaped would let the dark room show through the flash's black bars.
 - In daylight, an overwound spring looks like the other one being tired. So daylight mysteries have
   only tired springs, and say so. Flash mysteries can have either fault.
+- A mended flash mystery still has bars, since its flash fires in mid-travel, and it says so.
 - The drawing of the camera has the room lit only in the flash's own microsecond. A played shot
   waits there for a tenth of a second, so that it's seen. Scrubbing doesn't.
 - A flash that's fired by hand keeps its moment when the shutter is adjusted, and is judged again.
