@@ -133,6 +133,27 @@ test "tiring the good spring to match the bad one isn't called a repair" {
     == "An even picture. Every strip gets exactly 1,000 µs. But now both springs are off their factory tension."
 }
 
+test "a mended flash camera says why its picture still has bars, and no other camera does" {
+  set_time_limit(120s)
+  tab = open_tab("/")
+  finding = part("mystery", ".finding")
+  for _ in 0..2 {
+    answer(tab, :first)
+    set_springs(tab, "mystery", 100, 100)
+    expect text_of(tab, "mystery", ".finding")
+      == "Mended. An even picture. Every strip gets exactly 1,000 µs."
+    tab.click("Next frame")
+  }
+
+  answer(tab, :first)
+  expect not tab.has_text(finding, "healthy")
+  set_springs(tab, "mystery", 100, 100)
+  expect text_of(tab, "mystery", ".finding")
+    == "Mended. At 10,000 µs the flash lit 25 of 96 strips. The first curtain still hid 31. The second curtain had covered 40. Even a healthy camera leaves bars when its flash fires in mid-travel."
+  set_springs(tab, "mystery", 85, 85)
+  expect not tab.has_text(finding, "healthy")
+}
+
 test "on the mystery camera too, the second curtain can overtake the first" {
   tab = open_tab("/")
   for _ in 0..2 {

@@ -23,6 +23,9 @@ pub view Repair(mystery: Mystery) {
       if is_as_new(@shutter) { <b class="good">"Mended. "</b> }
       if @shot.flash_at() is some(fired) {
         {words.flash_finding(@shutter, fired)}
+        if is_as_new(@shutter) {
+          " Even a healthy camera leaves bars when its flash fires in mid-travel."
+        }
       } else {
         {words.finding(@shutter)}
       }
