@@ -3,6 +3,7 @@ import ./essay/flash { FlashLesson }
 import ./essay/mystery { MysteryLesson }
 import ./essay/slit { SlitLesson }
 import ./essay/springs { SpringsLesson }
+import ./essay/tester { TesterLesson }
 import ./essay/wheel { WheelLesson }
 
 view Page() {
@@ -18,6 +19,7 @@ view Page() {
         <a href="#flash">"Half a cat"</a>
         <a href="#wheel">"The leaning wheel"</a>
         <a href="#mystery">"Your turn"</a>
+        <a href="#tester">"On the tester"</a>
       </nav>
     </header>
     <SlitLesson/>
@@ -25,6 +27,7 @@ view Page() {
     <FlashLesson/>
     <WheelLesson/>
     <MysteryLesson/>
+    <TesterLesson/>
     <Closing/>
   </main>
 }

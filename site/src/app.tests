@@ -4,7 +4,7 @@ with test_tabs
 
 test "each chapter's link brings its heading into view" {
   tab = open_tab("/")
-  for title in ["Dark edges", "Half a cat", "The leaning wheel", "Your turn"] {
+  for title in ["Dark edges", "Half a cat", "The leaning wheel", "Your turn", "On the tester"] {
     tab.click(css("nav a", text: title))
     expect 0.0 <= tab.bounding_box(css("h2", text: title)).y < 200.0
   }

@@ -16,6 +16,18 @@ pub fn set_springs(tab: BrowserTab, lesson: Str, first: Int, second: Int) {
   tab.type(slider(lesson, "Second spring"), "{second}")
 }
 
+// The tester's field for a curtain, which is "First" or "Second".
+pub fn reading_field(curtain: Str) -> Text { "{curtain} curtain, in ms" }
+
+pub fn enter_reading(tab: BrowserTab, curtain: Str, entry: Str) {
+  tab.type(reading_field(curtain), entry)
+  tab.press("enter")
+}
+
+pub fn readings(tab: BrowserTab) -> List<Text> {
+  ["First", "Second"].map(curtain => tab.value(reading_field(curtain)))
+}
+
 // Whether the drawing of the camera has the parlor lit.
 pub fn is_room_lit(tab: BrowserTab, lesson: Str) -> Bool { tab.count(part(lesson, ".gloom")) == 0 }
 

@@ -1,4 +1,4 @@
-// The last part of the essay, where the reader does the diagnosing.
+// The part of the essay where the reader does the diagnosing.
 import ../game/quiz { Quiz }
 
 pub view MysteryLesson() {

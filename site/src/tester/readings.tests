@@ -1,0 +1,57 @@
+import test_tabs { BrowserTab, open_tab }
+import ../helpers { enter_reading, reading_field, readings, set_springs, slider, text_of }
+
+with test_tabs
+
+const refusal = "Enter 7.87 to 12.03 ms, with up to two decimals."
+
+fn springs(tab: BrowserTab) -> Text { text_of(tab, "tester", ".spring") }
+
+test "a reading sets its own spring, and stays as it was typed" {
+  tab = open_tab("/")
+  expect readings(tab) == ["9.32", "9.32"] and springs(tab) == "100% | 100%"
+  enter_reading(tab, "First", "10")
+  expect readings(tab) == ["10", "9.32"] and springs(tab) == "87% | 100%"
+
+  // Leaving the field enters it too.
+  tab.type(reading_field("Second"), "7.87")
+  tab.press("tab")
+  expect readings(tab) == ["10", "7.87"] and springs(tab) == "87% | 140%"
+  expect not tab.is_visible(refusal)
+}
+
+test "any other entry leaves the camera as it was, with a message that the slider clears" {
+  tab = open_tab("/")
+  enter_reading(tab, "First", "10.32")
+  expect springs(tab) == "81% | 100%"
+  for entry in ["7.86", "12.04", "9.321", "fast", ""] {
+    enter_reading(tab, "First", entry)
+    expect springs(tab) == "81% | 100%" and readings(tab) == [entry, "9.32"]
+    expect text_of(tab, "tester", "#refusal-first") == refusal
+    expect text_of(tab, "tester", "#refusal-second") == ""
+    expect tab.attribute(reading_field("First"), "aria-invalid") == "true"
+  }
+
+  tab.type(slider("tester", "First spring"), "85")
+  expect readings(tab) == ["10.11", "9.32"] and not tab.is_visible(refusal)
+}
+
+test "a good reading clears the message, even if it's for the same spring" {
+  tab = open_tab("/")
+  enter_reading(tab, "Second", "fast")
+  expect tab.is_visible(refusal)
+  enter_reading(tab, "Second", "9.3")
+  expect springs(tab) == "100% | 100%" and not tab.is_visible(refusal)
+}
+
+test "a slider rewrites its own field and no other, even when it comes back to the same spring" {
+  tab = open_tab("/")
+  enter_reading(tab, "First", "10.32")
+  enter_reading(tab, "Second", "fast")
+  tab.type(slider("tester", "Delay"), "12")
+  expect readings(tab) == ["10.32", "fast"]
+  for tension in ["82", "81"] { tab.type(slider("tester", "First spring"), tension) }
+  expect readings(tab) == ["10.35", "fast"] and tab.is_visible(refusal)
+  set_springs(tab, "tester", 140, 60)
+  expect readings(tab) == ["7.87", "12.03"]
+}
