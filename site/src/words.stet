@@ -1,8 +1,10 @@
 // How figures and findings are put into words.
-import ./model/curtain { Strip, strip_count, top_strip }
+import ./model/advice { fastest_good_speed }
+import ./model/camera { Camera }
+import ./model/curtain { Strip, Tension, factory_tension, strip_count, top_strip }
 import ./model/diagnosis { diagnose }
 import ./model/flash
-import ./model/shutter { Shutter, lets_light_in }
+import ./model/shutter { Delay, Shutter, lets_light_in }
 import ./model/wheel { RoadSpeed }
 
 // The space is one that never ends a line.
@@ -121,4 +123,28 @@ pub fn smear(shutter: Shutter, speed: RoadSpeed) -> Text {
 
   if wheel.is_cut_off(shutter) { return "slit closes" }
   "{wheel.smear_centimeters(shutter, speed).to_fixed(0)} cm blur"
+}
+
+// How far an exposure is from the delay, to the nearest tenth of a stop.
+pub fn stops(exposure: Int, delay: Delay) -> Text {
+  if exposure == 0 { return "no light" }
+  tenths = (10.0 * (F64(exposure) / F64(delay)).log2()).round()
+  sign = if tenths < 0.0 { "−" } else if tenths > 0.0 { "+" } else { "" }
+  "{sign}{(tenths.abs() / 10.0).to_fixed(1)}"
+}
+
+pub fn daylight_verdict(shutter: Shutter) -> Str {
+  claim result == (if advice.is_within_a_fifth(shutter) { "Pass" } else { "Fail" })
+
+  if advice.is_good(shutter, :daylight) { "Pass" } else { "Fail" }
+}
+
+pub fn condition(tension: Tension) -> Str {
+  if tension == factory_tension { return "as new" }
+  if tension < factory_tension { "tired" } else { "overwound" }
+}
+
+pub fn speeds_to_use(camera: Camera) -> Text {
+  "In daylight, use {fastest_good_speed(camera, :daylight).mark} or slower. "
+    + "With flash, use {fastest_good_speed(camera, :flash).mark} or slower."
 }
