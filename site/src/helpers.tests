@@ -28,6 +28,14 @@ pub fn readings(tab: BrowserTab) -> List<Text> {
   ["First", "Second"].map(curtain => tab.value(reading_field(curtain)))
 }
 
+// The report's rows, from the top down.
+pub fn report_rows(tab: BrowserTab) -> List<Text> {
+  List.filled_by(
+    tab.count(part("tester", "tbody tr")),
+    index => text_of(tab, "tester", "tbody tr:nth-child({index + 1}) > *"),
+  )
+}
+
 // Whether the drawing of the camera has the parlor lit.
 pub fn is_room_lit(tab: BrowserTab, lesson: Str) -> Bool { tab.count(part(lesson, ".gloom")) == 0 }
 

@@ -3,14 +3,21 @@ import ../bench/bench { Bench }
 import ../bench/contact_sheet { ContactSheet }
 import ../bench/controls { Adjustments }
 import ../bench/playback { Position, playback }
+import ../model/camera { Camera }
 import ../model/dial { Speed }
 import ../model/shot { Shot }
 import ../model/shutter { Shutter }
 import ../tester/readings { ReadingField }
+import ../tester/report { Report }
 import ../words
 
 pub view TesterLesson() {
   var shutter = Shutter { delay: Speed.thousandth.delay }
+  live camera = Camera {
+    first_tension: @shutter.first_tension,
+    second_tension: @shutter.second_tension,
+  }
+
   live shot = Shot { shutter: @shutter, subject: :harbor }
   live player = playback(@shot.ends_at(), Position.finished)
 
@@ -21,6 +28,7 @@ pub view TesterLesson() {
         <ReadingField curtain={:first} tension={edit @shutter.first_tension}/>
         <ReadingField curtain={:second} tension={edit @shutter.second_tension}/>
       </div>
+      <Report camera={@camera} chosen={@shutter.delay} on.choose={@shutter.delay = value}/>
     </div>
     <Bench label="The camera on the tester" shot={@shot} player={@player}>
       <p class="finding" role="status">{words.finding(@shutter)}</p>

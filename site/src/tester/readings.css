@@ -1,3 +1,4 @@
+span { font-size: 0.8rem; white-space: nowrap; }
 .first { color: var(--first); }
 .second { color: var(--second); }
 input { width: 100%; font-variant-numeric: tabular-nums; }
