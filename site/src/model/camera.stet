@@ -2,9 +2,15 @@
 import ./curtain { Tension, factory_tension }
 import ./shutter { Delay, Shutter }
 
+pub const longest_name = 40
+
+// An unnamed camera has an empty name.
+pub type Name = Text where it.char_count() <= longest_name
+
 pub data Camera {
   first_tension: Tension = factory_tension,
   second_tension: Tension = factory_tension,
+  name: Name = "",
 }
 
 pub fn Camera.at(self, delay: Delay) -> Shutter {
