@@ -1,10 +1,12 @@
 // The chapter for a customer's own camera, set up from the repairer's readings.
+import router
 import ../bench/bench { Bench }
 import ../bench/contact_sheet { ContactSheet }
 import ../bench/controls { Adjustments }
 import ../bench/playback { Position, playback }
 import ../model/camera { Camera }
 import ../model/dial { Speed }
+import ../model/link { query_of, read_link }
 import ../model/shot { Shot }
 import ../model/shutter { Shutter }
 import ../tester/readings { ReadingField }
@@ -12,17 +14,46 @@ import ../tester/report { Report }
 import ../words
 
 pub view TesterLesson() {
-  var shutter = Shutter { delay: Speed.thousandth.delay }
+  var link = read_link(query_of(router.url))
+  var shutter = @link.camera().at(Speed.thousandth.delay)
+  var name = @link.camera().name
+  var is_warning = @link == :damaged
+
   live camera = Camera {
     first_tension: @shutter.first_tension,
     second_tension: @shutter.second_tension,
+    name: @name,
   }
 
   live shot = Shot { shutter: @shutter, subject: :harbor }
   live player = playback(@shot.ends_at(), Position.finished)
 
+  // A link that has been cut short has lost its #tester.
+  task come_into_view {
+    if @link != :absent and router.fragment().is_empty() { Window.scroll_to("tester") }
+  }
+
+  task stop_warning {
+    restart on @shutter.first_tension, @shutter.second_tension
+
+    if @shutter != Shutter { delay: @shutter.delay } { @is_warning = false }
+  }
+
+  // A browser that's sent to the address that it's already at doesn't load the page again, so the
+  // link would open whatever the camera had been changed to. Any other parameter prevents that.
+  task mark_address {
+    run while @link != :absent
+      and router.query("changed") is none
+      and (@camera != @link.camera() or @shutter.delay != Speed.thousandth.delay)
+
+    router.replace(router.with_current_query("?changed=yes#{router.fragment()}"))
+  }
+
   <section id="tester">
     <Introduction/>
+    if @is_warning {
+      <p class="alert danger" role="alert">"This link is damaged, so this isn't your camera."</p>
+    }
     <div class="bench dark tester" role="group" aria-label="The tester">
       <div class="entries">
         <ReadingField curtain={:first} tension={edit @shutter.first_tension}/>

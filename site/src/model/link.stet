@@ -6,6 +6,13 @@ import ./curtain { Tension }
 // A query that has none of a camera's parameters is `absent`.
 pub type Link = absent | damaged | intact(Camera)
 
+pub fn Link.camera(self) -> Camera {
+  if self is :intact(camera) { camera } else { Camera {} }
+}
+
+// What's between an address's ? and its #.
+pub fn query_of(address: Str) -> Str { address.cut('#').0.cut('?').1 else "" }
+
 pub fn query_for(camera: Camera) -> Text {
   // A link opens exactly the camera and the name that it was made from.
   claim read_link(result) == :intact(camera)

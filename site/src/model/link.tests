@@ -3,6 +3,9 @@ const tired = Camera { first_tension: 87 }
 expect query_for(tired) == "first=87&second=100"
 expect query_for(Camera { ..tired, name: "Zorki" }) == "first=87&second=100&name=Zorki"
 
+expect ["/?a=1?#b?c", "/?a", "/#b?c", "/"].map(address => "{query_of(address)}")
+  == ["a=1?", "a", "", ""]
+
 test "a link opens the camera that it was made from" (camera: Camera) {
   expect read_link(query_for(camera)) == :intact(camera)
 }

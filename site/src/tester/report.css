@@ -1,5 +1,5 @@
 .report { display: grid; grid-template-columns: minmax(0, 1fr); gap: 0.6rem; }
-h3 { font: 600 1.4rem var(--font-heading); }
+h3 { font: 600 1.4rem var(--font-heading); white-space: pre-wrap; overflow-wrap: anywhere; }
 h3, p { margin: 0; }
 .condition { font: 1.02rem/1.35 var(--font-heading); }
 .advice { margin-top: 0.3rem; font: 600 1.25rem/1.35 var(--font-heading); color: var(--light); }
