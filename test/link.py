@@ -1,5 +1,5 @@
 #!/usr/bin/env -S python3 -B
-"""A link opens its own camera, even in a tab where it has been opened before."""
+"""A link opens its own camera, even in a tab that has had it open, and shows if it can't be copied."""
 
 from chromium import open_site
 
@@ -35,3 +35,17 @@ with open_site() as tab:
         go_to(tab, link)
         assert settings(tab) == ["87%", "100%", "1,000"], settings(tab)
         assert 0 <= tab.run("document.querySelector('#tester h2').getBoundingClientRect().y") < 200
+
+    tab.run("navigator.clipboard.writeText = () => Promise.reject(new DOMException('', 'NotAllowedError')); 0")
+    tab.run("document.querySelector('.sharing button').click()")
+    tab.wait_for("document.querySelector('.sharing .outcome').textContent")
+    shown = tab.run("[...document.querySelectorAll('.sharing p')].map(each => each.textContent)")
+    assert shown == ["This browser wouldn’t copy it, so copy it from here.", link], shown
+
+    # The camera changes while the browser is still deciding.
+    tab.run("navigator.clipboard.writeText = () => new Promise(done => allow = done); 0")
+    tab.run("document.querySelector('.sharing button').click()")
+    tab.wait_for("window.allow")
+    slide(tab, "Second spring", 90)
+    tab.run("allow(); new Promise(done => setTimeout(done, 500))")
+    assert tab.run("document.querySelector('.sharing').textContent") == "Copy link"

@@ -9,8 +9,9 @@ import ../model/dial { Speed }
 import ../model/link { query_of, read_link }
 import ../model/shot { Shot }
 import ../model/shutter { Shutter }
-import ../tester/readings { ReadingField }
+import ../tester/readings { NameField, ReadingField }
 import ../tester/report { Report }
+import ../tester/sharing { CopyLink }
 import ../words
 
 pub view TesterLesson() {
@@ -58,8 +59,10 @@ pub view TesterLesson() {
       <div class="entries">
         <ReadingField curtain={:first} tension={edit @shutter.first_tension}/>
         <ReadingField curtain={:second} tension={edit @shutter.second_tension}/>
+        <NameField name={edit @name}/>
       </div>
       <Report camera={@camera} chosen={@shutter.delay} on.choose={@shutter.delay = value}/>
+      <CopyLink camera={@camera}/>
     </div>
     <Bench label="The camera on the tester" shot={@shot} player={@player}>
       <p class="finding" role="status">{words.finding(@shutter)}</p>

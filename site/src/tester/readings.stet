@@ -1,4 +1,5 @@
-// The fields for the two curtains' travel times.
+// The fields that the repairer fills in: each curtain's travel time, and the camera's name.
+import ../model/camera { Name, longest_name }
 import ../model/curtain { Tension }
 import ../model/reading {
   longest_reading, parse_reading, reading_of, reading_text, shortest_reading, tension_for,
@@ -43,6 +44,27 @@ pub view ReadingField(curtain: Curtain, edit tension: Tension) {
         "Enter {reading_text(shortest_reading)} to {reading_text(longest_reading)} ms, "
         "with up to two decimals."
       }
+    </p>
+  </div>
+}
+
+pub view NameField(edit name: Name) {
+  var entry: Text = @name
+  live is_refused = Name.of(@entry) is none
+
+  <div class="field name">
+    <label>
+      <span>"Name (optional)"</span>
+      <input
+        autocomplete="off"
+        aria-invalid={@is_refused}
+        aria-describedby="refusal-name"
+        value={edit @entry}
+        on.input={if Name.of(@entry) is some(name) { @name = name }}
+      />
+    </label>
+    <p class="refusal bad" id="refusal-name" role="status">
+      if @is_refused { "Enter up to {longest_name} characters." }
     </p>
   </div>
 }

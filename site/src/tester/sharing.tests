@@ -1,0 +1,84 @@
+import test_tabs { BrowserTab, css, open_tab }
+import ../helpers {
+  enter_reading, part, reading_field, readings, report_rows, set_springs, slider, text_of,
+}
+
+with test_tabs
+
+const name_field = "Name (optional)"
+
+fn shown(tab: BrowserTab) -> List<Text> { tab.texts(part("tester", ".address")) }
+
+// Copies the link, and gives what follows its site.
+fn copy_link(tab: BrowserTab) -> Text {
+  tab.click("Copy link")
+  address = tab.copied() else panic("nothing was copied")
+  expect shown(tab) == [address] and tab.is_visible("Copied.")
+  expect address.starts_with("http")
+  "/{(address.cut_text("://").1 else "").cut('/').1 else ""}"
+}
+
+test "a copied link opens the same camera and name in a new tab" {
+  set_time_limit(120s)
+  name = "Zoë's <b>FED</b> #2 & 50%+"
+  tab = open_tab("/")
+  set_springs(tab, "tester", 87, 100)
+  tab.type(name_field, name)
+  tab.type(slider("tester", "Delay"), "12")
+
+  opened = open_tab(copy_link(tab), browser: "hers")
+  expect 0.0 <= opened.bounding_box(part("tester", "h2")).y < 200.0
+  expect text_of(opened, "tester", "h3") == name and opened.value(name_field) == name
+  expect opened.count(part("tester", "h3 b")) == 0
+  expect readings(opened) == ["9.99", "9.32"] and report_rows(opened) == report_rows(tab)
+  expect text_of(opened, "tester", ".setting .figure") == "87% | 100% | 1,000 µs · 1/1000 s"
+}
+
+test "a link has the springs and any name, and nothing else of the address that it was made at" {
+  tab = open_tab("/?from=mail&first=70&second=100#springs")
+  expect shown(tab).is_empty()
+
+  // The reading is entered by the click itself.
+  tab.type(reading_field("First"), "10")
+  expect copy_link(tab) == "/?first=87&second=100#tester"
+  tab.type(name_field, "Zorki")
+  expect copy_link(tab) == "/?first=87&second=100&name=Zorki#tester"
+}
+
+test "a link stops showing as soon as a spring or the name changes" {
+  set_time_limit(120s)
+  tab = open_tab("/")
+  for change in 0..3 {
+    _ = copy_link(tab)
+    tab.type(slider("tester", "Delay"), "{change + 1}")
+    expect shown(tab).size == 1
+    match change {
+      0 => enter_reading(tab, "First", "10")
+      1 => tab.type(slider("tester", "Second spring"), "90")
+      else => tab.type(name_field, "Z")
+    }
+
+    expect shown(tab).is_empty() and not tab.is_visible("Copied.")
+  }
+}
+
+test "a name of over 40 characters is refused, so it never gets into a link" {
+  set_time_limit(120s)
+  refusal = "Enter up to 40 characters."
+  tab = open_tab("/?first=87&second=100&name={"📷".repeat(39).percent_encode()}")
+  tab.paste(name_field, "📷")
+  expect text_of(tab, "tester", "h3") == "📷".repeat(40) and not tab.is_visible(refusal)
+  tab.paste(name_field, "x")
+  expect text_of(tab, "tester", "h3") == "📷".repeat(40) and tab.is_visible(refusal)
+  expect copy_link(tab) == "/?first=87&second=100&name={"%F0%9F%93%B7".repeat(40)}#tester"
+  tab.type(name_field, "")
+  expect text_of(tab, "tester", "h3") == "The report" and not tab.is_visible(refusal)
+}
+
+test "the longest name and its link fit a phone" {
+  tab = open_tab("/?first=140&second=140&name={"W".repeat(40)}")
+  tab.resize(320, 800)
+  _ = copy_link(tab)
+  expect not tab.overflows_horizontally(css("html"))
+  expect not tab.overflows_horizontally(part("tester", ".tester"))
+}
