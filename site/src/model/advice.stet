@@ -3,7 +3,7 @@ import ./camera { Camera }
 import ./curtain { Strip }
 import ./dial { Speed }
 import ./flash { contact_moment }
-import ./shutter { Shutter, lets_light_in }
+import ./shutter { Delay, Shutter, lets_light_in }
 
 pub type Lighting = daylight | flash
 
@@ -26,14 +26,34 @@ pub fn fastest_good_speed(camera: Camera, lighting: Lighting) -> Speed {
     (speed.delay >= result.delay) == is_good(camera.at(speed.delay), lighting)
   }
 
-  // However bad the springs are, 1/30 is good.
-  var fastest = Speed.thirtieth
-  for speed in Speed.all.reversed() {
-    if not is_good(camera.at(speed.delay), lighting) { break }
-    fastest = speed
+  proof slowest_speed_is_good(camera, lighting)
+  fastest = Speed.all.first_where(speed => is_good(camera.at(speed.delay), lighting))
+    else panic("1/30 is always good")
+
+  prove every speed: Speed {
+    if speed.delay >= fastest.delay { is_good(camera.at(speed.delay), lighting) }
+  } by {
+    if speed.delay >= fastest.delay {
+      slower_is_no_worse(camera, lighting, fastest.delay, speed.delay)
+    }
   }
 
   fastest
+}
+
+// However bad the springs are, there's always a speed to advise.
+pub proof fn slowest_speed_is_good(camera: Camera, lighting: Lighting) {
+  claim is_good(camera.at(32_000), lighting)
+
+  prove every strip: Strip { (camera.at(32_000).exposure(strip) - 32_000).abs() < 6_400 } by {
+    curtain.never_far_behind(camera.first_tension, camera.second_tension, strip)
+    curtain.never_far_behind(camera.second_tension, camera.first_tension, strip)
+  }
+}
+
+proof fn slower_is_no_worse(camera: Camera, lighting: Lighting, shorter: Delay, longer: Delay) {
+  require shorter <= longer and is_good(camera.at(shorter), lighting)
+  claim is_good(camera.at(longer), lighting)
 }
 
 pub spec fn is_within_a_fifth(shutter: Shutter) -> Bool {

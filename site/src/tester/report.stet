@@ -30,7 +30,9 @@ pub view Report(camera: Camera, chosen: Delay, on.choose: Delay) {
     data_table.table(Speed.all.map(speed => Row { speed }), row => row.speed.name, @columns)
 
   <div class="report">
-    <h3 dir="auto">if camera.name.is_blank() { "The report" } else { {camera.name} }</h3>
+    <h3 dir="auto">
+      if camera.name.is_blank() { "The report" } else { {camera.name} }
+    </h3>
     <div role="status">
       <Condition curtain={:first} tension={camera.first_tension}/>
       <Condition curtain={:second} tension={camera.second_tension}/>
