@@ -26,6 +26,7 @@ pub fn fastest_good_speed(camera: Camera, lighting: Lighting) -> Speed {
     (speed.delay >= result.delay) == is_good(camera.at(speed.delay), lighting)
   }
 
+  // This is why the search always finds one.
   proof slowest_speed_is_good(camera, lighting)
   fastest = Speed.all.first_where(speed => is_good(camera.at(speed.delay), lighting))
     else panic("1/30 is always good")

@@ -60,10 +60,6 @@ pub proof fn tighter_is_never_slower(weaker: Tension, stronger: Tension, strip: 
 // Even the weakest spring is less than a fifth of the longest delay behind the strongest.
 pub proof fn never_far_behind(tension: Tension, other: Tension, strip: Strip) {
   claim time_to_reach(tension, strip) - time_to_reach(other, strip) < 6_400
-
-  tighter_is_never_slower(weakest_tension, tension, strip)
-  tighter_is_never_slower(other, strongest_tension, strip)
-  prove 3 * time_to_reach(weakest_tension, strip) < 5 * time_to_reach(strongest_tension, strip)
 }
 
 // A curtain that's the quicker to one strip keeps at least that lead at every strip above it.
