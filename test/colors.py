@@ -52,6 +52,8 @@ with open_site() as tab:
                 (f".reading {curtain}", "color"),
                 (f".prose {curtain}", "color"),
                 (f".guesses {curtain}", "color"),
+                (f".entries {curtain}", "color"),
+                (f".condition {curtain}", "color"),
             ]:
                 expect_hue(tab, selector, name, is_right)
 
@@ -65,3 +67,16 @@ with open_site() as tab:
     choose_flash_frame(tab, "1/60, Safe")
     expect_hue(tab, "#flash .finding b", "color", is_green)
     expect_hue(tab, ".safe-window", "fill", is_green)
+
+    # A factory camera is safe with flash at the last two speeds, and passes at all of them.
+    expect_hue(tab, ".report tr:nth-child(-n + 4) td:last-child b", "color", is_red)
+    expect_hue(tab, ".report tr:nth-child(n + 5) td:last-child b", "color", is_green)
+    daylight = ".report tr:first-child td:nth-last-child(2) b"
+    expect_hue(tab, daylight, "color", is_green)
+    tab.run("""
+      field = document.querySelector('.entries input');
+      field.value = '10';
+      ['input', 'change'].forEach(name => field.dispatchEvent(new Event(name, { bubbles: true })));
+      new Promise(requestAnimationFrame)
+    """)
+    expect_hue(tab, daylight, "color", is_red)

@@ -29,7 +29,7 @@ def tab_through(tab, first):
     tab.run(f"document.querySelector('{first}').focus()")
     while name := tab.run("""
       control = document.activeElement;
-      control != document.body && (control.ariaLabel ?? control.textContent)
+      control != document.body && (control.ariaLabel ?? (control.labels?.[0] ?? control).textContent)
     """):
         yield name, shows_its_focus(tab)
         press_tab(tab)
@@ -45,6 +45,6 @@ with open_site() as tab:
     tab.wait_for("document.querySelector('#mystery .picker')")
     stops += tab_through(tab, ".outcome button")
 
-assert {"Dark edges", "Strip", "Give me a hint", "Next frame"} <= {name for name, _ in stops}, stops
+assert {"Dark edges", "Strip", "Give me a hint", "Next frame", "Copy link"} <= {name for name, _ in stops}, stops
 hidden = [name for name, is_shown in stops if not is_shown]
 assert not hidden, f"these look the same with the focus as without it: {hidden}"
