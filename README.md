@@ -6,7 +6,8 @@ speeds. It slows down a shutter in which one curtain uncovers the film and a sec
 Drag the graph or the slider under it to scrub through time, and watch a picture build up strip by
 strip. The arrow keys move that slider by 100 µs, or by 1 µs with Shift. Change the springs and the
 delay, fire a flash in mid-travel, and photograph a rolling wheel. Then guess which curtain spoiled
-each of four mystery frames, and mend the cameras that took them.
+each of four mystery frames, and mend the cameras that took them. Last, put a customer's own
+camera on the tester, and send her a link to the speeds that she can trust.
 
 It's a web page with no server, written in Stet. Stet's pages are experimental, and this one has
 been tried only in Chromium.
@@ -66,7 +67,26 @@ of each frame's mark and of the score. So is that a frame can't be skipped, that
 is kept, and that a guessed frame winds on to the next. Showing the marks and the score is tested, by
 playing from the pictures alone, both rightly and wrongly.
 
+**The tester's advice never allows a marked speed that fails in daylight, or a flash speed at which
+the frame isn't wholly open, and never rules out a good one.** That's proved of the two speeds that
+are chosen, for every pair of springs, and so is that 1/30 is always good. Putting them into the
+sentence, and showing it for the camera that's on the tester, is only tested.
+
+**Every figure and verdict in the report is what the lessons give for the same springs and speed.**
+The exposures and "Safe" come from the lessons' own proved functions. It's proved that the verdict is
+"Pass" exactly when all 96 strips are out by under a fifth. That the lessons, which judge by the top
+strip, let off those same speeds is tested, for all 6,561 pairs of springs. The stops are tested for
+every exposure that a marked speed can give. What each row shows is only tested, by hand-worked
+cases and by comparing three cameras with the lessons' benches.
+
+**A copied link opens exactly the camera and name that it was copied from.** It's proved that the
+query that's written for any camera and name reads back as the same ones. The rest of the address,
+copying it, opening it and refusing a damaged one are only tested.
+
 These are proved as well:
+- A reading gives the spring whose travel time is nearest, and the weaker on a tie. A spring's
+  reading is its travel time to the nearest hundredth, with halves rounded up. Reading what was
+  typed, and keeping the fields in step with the sliders, is only tested.
 - Matched springs expose every strip equally. If the first is the weaker, no strip gets more than
   the delay, and if the second is, none gets less.
 - The flash's counts are exactly the strips that are lit, those that each curtain is over, and those
@@ -94,8 +114,8 @@ The limits on a tension, a delay, a strip and the wheel's speed are checked at r
 slider sets them.
 
 Two scripts in test/ look at what the style sheets do. One sees that every control shows its focus.
-The other reads the colors that mean something: each curtain's, a flash's verdict and the dark
-room's. No test reads the rest.
+The other reads the colors that mean something: each curtain's, the verdicts' and the dark room's.
+No test reads the rest. A third opens a link twice in one tab, and has the browser refuse to copy.
 
 ## On the tester
 
@@ -117,6 +137,17 @@ link to the report. **It models one make of shutter, and other makes' readings d
 - A link is damaged if it has any of those three, and either lacks a spring, or has one that isn't a
   whole number from 60 to 140, or has too long a name. It opens the unnamed factory camera, under a
   notice that stays until a spring is changed.
+
+The ticket for this chapter left these open:
+- A reading counts on Enter, or on leaving its field, so that 12.04 isn't taken for 12 on the way.
+  It stays in the field as it was typed. It's plain digits and a point, with no sign or comma.
+- A character is a Unicode code point. A longer name gets a message, and the camera keeps the last
+  one that fitted. A camera with no name is headed "The report".
+- Changing a spring or the name takes away the link that's shown, until it's copied again.
+- A link that has lost its `#tester` still scrolls to the chapter, even if it's damaged. If it
+  repeats a parameter, the first one counts.
+- Changing a link's camera or its speed adds `changed=yes` to the address. Otherwise a browser
+  wouldn't load the page again for the same link, and would go on showing the changed camera.
 
 ## When one curtain overtakes the other
 
@@ -156,19 +187,23 @@ every bench, the mystery camera's too.
 - A flash that's fired by hand keeps its moment when the shutter is adjusted, and is judged again.
 - A frame on a contact sheet always has the caption of the picture that it shows. The wheel's frames
   are slow to paint, so there both wait for a slider to rest. The other sheets follow at once.
-- Nothing is saved. A reload resets the benches and deals a new roll.
+- Nothing is saved. A reload resets the benches and deals a new roll. The tester goes back to the
+  camera in the address, if there is one.
 
 ## The code
 
 | In site/src | What's there |
 |-|-|
-| model/ | The curtains, the flash, the wheel and the mysteries, with their claims. It has no vars or views. |
+| model/ | The curtains, the flash, the wheel, the mysteries and the tester's rules, with their claims. It has no vars or views. |
 | words.stet | The sentences that report on a shot |
 | darkroom/ | Painting a shot on a canvas, from the drawings in site/public |
 | bench/ | The instrument that every lesson shares |
 | essay/ | A file for each chapter |
 | game/ | The mystery frames |
+| tester/ | The tester's fields, its report and its link |
 
-The page uses Stet's look and icons. It leaves out widgets/tabs, since the chapters are read in order
-and the rows of buttons set values without switching panels. It leaves out widgets/range_slider,
-since each slider has one thumb, and extra/zoomable, since a click on a picture chooses a strip.
+The page uses Stet's look and icons, and extra/data_table for the report. It leaves out widgets/tabs,
+since the chapters are read in order and the rows of buttons set values without switching panels. It
+leaves out widgets/range_slider, since each slider has one thumb, and extra/zoomable, since a click
+on a picture chooses a strip. It leaves out widgets/toasts, since "Copied." has to stay beside its
+link, and go when that does.
