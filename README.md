@@ -117,6 +117,24 @@ Two scripts in test/ look at what the style sheets do. One sees that every contr
 The other reads the colors that mean something: each curtain's, the verdicts' and the dark room's.
 No test reads the rest. A third opens a link twice in one tab, and has the browser refuse to copy.
 
+## The red X
+
+This make's dial has a red X between 1/125 and 1/60. It's the maker's flash speed, a delay of
+10,000 µs. It isn't one of the six marked speeds, so it has no row in the report and no frame on a
+contact sheet, and is never advised for daylight.
+
+- In "Half a cat", "Set the dial to X" sets that delay and lets the camera time the flash. It changes
+  no spring. While that bench's delay is 10,000 µs, however it got there, its finding ends "This is
+  X, the safe speed for flash."
+- The tester advises X for flash in place of 1/60. Advice of 1/125 stays.
+
+**X isn't safe on every camera, and there the page departs from its ticket.** The frame is never
+wholly open at X for 2,378 of the 6,561 pairs of springs, such as a first spring of 89% or less with
+a factory second. The rules above about a safe flash and the tester's advice come first. So for
+those springs the tester still advises 1/60, and the finding ends "This is X, but these springs need
+a slower speed for flash." That sentence judges the speed, and not the moment of a flash that's
+fired by hand, which has its own verdict.
+
 ## On the tester
 
 The last chapter is for a customer's own camera. The repairer enters two readings, and sends her a
@@ -126,11 +144,13 @@ link to the report. **It models one make of shutter, and other makes' readings d
   in milliseconds, with up to two decimals, from 7.87 to 12.03. It sets that spring alone, to the
   whole percent whose travel time is nearest, and to the weaker on a tie. Any other entry leaves the
   camera as it was, with a message. A spring's slider puts its time in the field, halves rounded up.
+  A comma in a reading counts as the point.
 - The report has a row for each marked speed. It gives the exposures of strips 1, 48 and 96, in
   microseconds and in stops, and whether a flash that the camera times is safe. A speed passes if
-  all 96 strips differ from the delay by less than a fifth of it.
+  all 96 strips differ from the delay by less than a fifth of it. The strips' columns are headed
+  "Bottom", "Middle" and "Top", and a line above the rows gives their numbers.
 - The advice names the fastest marked speed that passes, or is safe, along with every slower one.
-  Nothing in the report depends on the bench's delay or moment.
+  For flash, X counts too. Nothing in the report depends on the bench's delay or moment.
 - A link ends as in `?first=87&second=100&name=Zorki#tester`, and opens that camera at 1/1000. The
   name is optional, and has up to 40 characters. Other parameters are ignored. A link that's shown
   is never for an earlier camera.
@@ -140,7 +160,7 @@ link to the report. **It models one make of shutter, and other makes' readings d
 
 The ticket for this chapter left these open:
 - A reading counts on Enter, or on leaving its field, so that 12.04 isn't taken for 12 on the way.
-  It stays in the field as it was typed. It's plain digits and a point, with no sign or comma.
+  It stays in the field as it was typed. It's plain digits and a point or comma, with no sign.
 - A character is a Unicode code point. A longer name gets a message, and the camera keeps the last
   one that fitted. A camera with no name is headed "The report".
 - Changing a spring or the name takes away the link that's shown, until it's copied again.
