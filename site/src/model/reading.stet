@@ -44,9 +44,10 @@ pub fn tension_for(reading: Reading) -> Tension {
   nearest
 }
 
-// Reads milliseconds with up to two decimals, such as "10" or "9.32".
+// Reads milliseconds with up to two decimals, such as "10" or "9.32". A comma counts as the point,
+// since some phones' number pads have only a comma.
 pub fn parse_reading(entry: Str) -> Reading? {
-  (whole, fraction) = entry.trim().cut('.')
+  (whole, fraction) = entry.trim().replace(",", ".").cut('.')
   decimals = fraction else ""
   if decimals.size > 2 { return none }
   Reading.of(try "{whole}{decimals.pad_end(2, '0')}".parse_digits(10))

@@ -25,6 +25,13 @@ test "a reading may have fewer decimals, or spaces around it" {
   expect parse_reading("9.3") == 930
 }
 
+test "a comma counts as the point" {
+  expect parse_reading(each("10,", "10,0", " 10,00 ")) == 1_000
+  for reading in 787..=1_203 {
+    expect parse_reading("{reading / 100},{(reading % 100).zero_pad(2)}") == reading
+  }
+}
+
 test "any other entry is refused" {
   entry = each(
     "7.86",
@@ -40,7 +47,12 @@ test "any other entry is refused" {
     "-9.32",
     "+9.32",
     "1e1",
-    "9,32",
+    ",",
+    "9,321",
+    "9,3.2",
+    "9.3,2",
+    "9,3,",
+    "1,000",
     "9.3.",
     "9. 3",
     "9.-3",

@@ -36,6 +36,17 @@ test "any other entry leaves the camera as it was, with a message that the slide
   expect readings(tab) == ["10.11", "9.32"] and not tab.is_visible(refusal)
 }
 
+test "a comma counts as the point, and never as a mark for thousands" {
+  tab = open_tab("/")
+  enter_reading(tab, "Second", "10,42")
+  expect readings(tab) == ["9.32", "10,42"] and springs(tab) == "100% | 80%"
+  expect not tab.is_visible(refusal)
+  for entry in ["9,321", "9,3.2", "1,000"] {
+    enter_reading(tab, "Second", entry)
+    expect springs(tab) == "100% | 80%" and text_of(tab, "tester", "#refusal-second") == refusal
+  }
+}
+
 test "a good reading clears the message, even if it's for the same spring" {
   tab = open_tab("/")
   enter_reading(tab, "Second", "fast")
