@@ -131,9 +131,9 @@ contact sheet, and is never advised for daylight.
 **X isn't safe on every camera, and there the page departs from its ticket.** The frame is never
 wholly open at X for 2,378 of the 6,561 pairs of springs, such as a first spring of 89% or less with
 a factory second. The rules above about a safe flash and the tester's advice come first. So for
-those springs the tester still advises 1/60, and the finding ends "This is X, but these springs need
-a slower speed for flash." That sentence judges the speed, and not the moment of a flash that's
-fired by hand, which has its own verdict.
+those springs the tester still advises 1/60, and the finding ends "This is X, too fast for these
+springs." Either ending judges the speed, and not the moment of a flash that's fired by hand, which
+has its own verdict.
 
 ## On the tester
 

@@ -3,6 +3,7 @@ import ./model/advice { fastest_good_speed }
 import ./model/camera { Camera }
 import ./model/curtain { Strip, Tension, factory_tension, strip_count, top_strip }
 import ./model/diagnosis { diagnose }
+import ./model/dial { x_delay }
 import ./model/flash
 import ./model/shutter { Delay, Shutter, lets_light_in }
 import ./model/wheel { RoadSpeed }
@@ -94,6 +95,19 @@ pub fn flash_chance(shutter: Shutter) -> Text {
   window =
     flash.safe_window(shutter) else return "With these settings, the whole frame is never open."
   "The whole frame is open from {window.from.with_commas()} until {microseconds(window.until)}."
+}
+
+// What to add to a flash's finding while the dial is at X.
+pub fn x_remark(shutter: Shutter) -> Str? {
+  claim (result is none) == (shutter.delay != 10_000)
+
+  // X is called safe just when the camera's own flash would find the whole frame open.
+  claim (result == "This is X, the safe speed for flash.")
+    == (shutter.delay == 10_000 and advice.is_open_at_contact(shutter))
+
+  if shutter.delay != x_delay { return none }
+  if advice.is_good(shutter, :flash) { return "This is X, the safe speed for flash." }
+  "This is X, too fast for these springs."
 }
 
 fn direction(speed: RoadSpeed) -> Str {

@@ -4,9 +4,10 @@ import ../bench/bench { Bench }
 import ../bench/contact_sheet { ContactSheet }
 import ../bench/controls { Adjustments }
 import ../bench/playback { playback }
+import ../model/dial { x_delay }
 import ../model/flash { contact_moment }
 import ../model/shot { Shot }
-import ../model/shutter { Shutter }
+import ../model/shutter { Delay, Shutter }
 import ../words
 
 // A flash that's fired by hand keeps its moment when the shutter is adjusted. The camera's own
@@ -36,6 +37,11 @@ pub view FlashLesson() {
     @player.seek(contact_moment(@shutter))
   }
 
+  fn set_dial_and_fire(delay: Delay) {
+    @shutter.delay = delay
+    fire_by_contact()
+  }
+
   // Otherwise a weaker first spring would move the flash into the future, and out of the picture.
   task keep_up_with_contact {
     restart on @flash_at
@@ -52,6 +58,7 @@ pub view FlashLesson() {
           <Icon name={icons.zap}/>"Fire the flash now"
         </button>
         <button on.click={fire_by_contact()}>"Let the camera time it"</button>
+        <button on.click={set_dial_and_fire(x_delay)}>"Set the dial to X"</button>
       </div>
       <Adjustments shutter={edit @shutter}/>
       view footer() {
@@ -59,10 +66,7 @@ pub view FlashLesson() {
           title="Timed by the camera, at every speed"
           shot={Shot { shutter: @shutter, subject: :parlor(contact_moment(@shutter)) }}
           caption={frame => words.flash_verdict(frame.shutter, contact_moment(frame.shutter))}
-          on.choose={
-            @shutter.delay = value
-            fire_by_contact()
-          }
+          on.choose={set_dial_and_fire(value)}
         />
       }
     </Bench>
@@ -81,6 +85,7 @@ view Verdict(shutter: Shutter, flash_at: Int?) {
       "The room is dark. Choose your moment, and fire."
     }
     " {words.flash_chance(shutter)}"
+    if words.x_remark(shutter) is some(remark) { " {remark}" }
   </p>
 }
 
@@ -107,7 +112,8 @@ view Explanation() {
       "A flash is safe only when the entire frame is open, which shows as a green block on the graph. "
       "The camera’s own contact fires the moment the first curtain clears the top, so the delay has "
       "to be longer than the crossing. With healthy springs, 1/60 will do and 1/125 just won’t. That’s "
-      "why one speed on an old dial is often painted red."
+      "why this make’s dial has an X between them, painted red, with a delay of "
+      "{words.microseconds(x_delay)}."
     </p>
   </div>
 }

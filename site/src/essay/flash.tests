@@ -1,6 +1,7 @@
-import test_tabs { BrowserTab, open_tab, wait }
+import test_tabs { BrowserTab, TestColor, css, open_tab, wait }
 import ../helpers {
-  becomes_color, button, color, flashes_seen, is_room_lit, part, set_springs, slider, text_of,
+  becomes_color, button, color, flashes_seen, is_room_lit, part, set_springs, slider, strip_colors,
+  text_of,
 }
 
 with test_tabs
@@ -147,4 +148,97 @@ test "when the camera times a safe flash, the first curtain is drawn clear of th
 
   // The cloth is above its edge, and the top of the film is 14 units down.
   expect tab.attribute(part("flash", ".curtain.first"), "transform") == "translate(0 14.0)"
+}
+
+// The delay slider's position for 10,000 µs.
+const x_notch = "20"
+
+const safe_at_x = "Safe. At 12,000 µs the flash lit 96 of 96 strips. The whole frame is open from 12,000 until 12,683 µs. This is X, the safe speed for flash."
+
+fn settings(tab: BrowserTab) -> Text { text_of(tab, "flash", ".setting .figure") }
+
+test "the finding names X just while the delay is 10,000 µs, however it got there" {
+  tab = open_tab("/")
+  expect text_of(tab, "flash", ".prose p")
+    .ends_with("X between them, painted red, with a delay of 10,000 µs.")
+  tab.click("Set the dial to X")
+  expect settings(tab) == "100% | 100% | 10,000 µs · 1/100 s" and finding(tab) == safe_at_x
+
+  tab.type(slider("flash", "Delay"), "24")
+  expect finding(tab).ends_with("until 18,683 µs.")
+  for notch in ["24", "21", "19"] {
+    tab.type(slider("flash", "Delay"), notch)
+    expect not finding(tab).contains("X")
+  }
+
+  tab.type(slider("flash", "Delay"), x_notch)
+  expect finding(tab) == safe_at_x and tab.count(part("flash", ".sheet button")) == 6
+}
+
+test "setting the dial to X changes no spring, and no other bench" {
+  tab = open_tab("/")
+  others = ["slit", "springs", "wheel", "mystery", "tester"]
+  at_first = others.map(lesson => tab.texts(css("#{lesson}")))
+  set_springs(tab, "flash", 110, 80)
+  tab.click("Set the dial to X")
+  expect settings(tab) == "110% | 80% | 10,000 µs · 1/100 s"
+  expect finding(tab)
+    == "Safe. At 11,441 µs the flash lit 96 of 96 strips. The whole frame is open from 11,441 until 13,000 µs. This is X, the safe speed for flash."
+  expect others.map(lesson => tab.texts(css("#{lesson}"))) == at_first
+}
+
+// Every strip's color, up the middle of a picture whose top is lit.
+fn picture(tab: BrowserTab) -> List<TestColor> {
+  expect becomes_color(tab, print, 5.0, 1.0, wallpaper)
+  strip_colors(tab, print, _ => 180.0)
+}
+
+test "the button lights the whole cat, as sliding to X and letting the camera time it does" {
+  set_time_limit(120s)
+  slid = open_tab("/")
+  slid.type(slider("flash", "Delay"), x_notch)
+  slid.click("Let the camera time it")
+
+  pressed = open_tab("/")
+  fire_at(pressed, 5_000)
+  pressed.click("Set the dial to X")
+  expect picture(pressed) == picture(slid)
+  expect pressed.texts(css("#flash")) == slid.texts(css("#flash"))
+
+  slid.click("1/60, Safe")
+  expect picture(pressed) == picture(slid)
+}
+
+test "X is still the safe speed before a flash, and after one that's mistimed by hand" {
+  tab = open_tab("/")
+  tab.type(slider("flash", "Delay"), x_notch)
+  ending = "until 12,683 µs. This is X, the safe speed for flash."
+  expect finding(tab).starts_with("The room is dark.") and finding(tab).ends_with(ending)
+  fire_at(tab, 12_683)
+  expect finding(tab).starts_with("Not safe.") and finding(tab).ends_with(ending)
+}
+
+test "X isn't called safe with springs that never open the whole frame there" {
+  tab = open_tab("/")
+  set_springs(tab, "flash", 89, 100)
+  tab.click("Set the dial to X")
+  expect finding(tab)
+    == "Not safe. At 12,719 µs the flash lit 95 of 96 strips. The second curtain had covered 1. With these settings, the whole frame is never open. This is X, too fast for these springs."
+  set_springs(tab, "flash", 90, 100)
+  expect finding(tab).ends_with("from 12,649 until 12,683 µs. This is X, the safe speed for flash.")
+}
+
+test "the delay slider holds still as it passes X, even under the longest finding" {
+  set_time_limit(120s)
+  tab = open_tab("/")
+  delay = slider("flash", "Delay")
+  set_springs(tab, "flash", 60, 140)
+  fire_at(tab, 14_000)
+  for width in [390, 1024, 1280] {
+    tab.resize(width, 800)
+    tab.type(delay, "30")
+    place = tab.bounding_box(delay)
+    tab.type(delay, x_notch)
+    expect tab.bounding_box(delay) == place
+  }
 }

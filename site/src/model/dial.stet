@@ -12,6 +12,10 @@ pub table Speed    | delay: Delay | mark: Str {
   thirtieth        | 32_000       | "1/30"
 }
 
+// The red X is the maker's flash speed. It isn't a `Speed`, since it gets no row in the report and
+// no frame on a contact sheet.
+pub const x_delay: Delay = 10_000
+
 // The slider also stops between the marks, in steps that each add about an eighth.
 const percents_between = [100, 110, 125, 140, 160, 180]
 
