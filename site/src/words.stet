@@ -1,9 +1,9 @@
 // How figures and findings are put into words.
-import ./model/advice { fastest_good_speed }
+import ./model/advice { fastest_good_speed, shortest_flash_delay }
 import ./model/camera { Camera }
 import ./model/curtain { Strip, Tension, factory_tension, strip_count, top_strip }
 import ./model/diagnosis { diagnose }
-import ./model/dial { x_delay }
+import ./model/dial { mark_at, x_delay }
 import ./model/flash
 import ./model/shutter { Delay, Shutter, lets_light_in }
 import ./model/wheel { RoadSpeed }
@@ -160,5 +160,5 @@ pub fn condition(tension: Tension) -> Str {
 
 pub fn speeds_to_use(camera: Camera) -> Text {
   "In daylight, use {fastest_good_speed(camera, :daylight).mark} or slower. "
-    + "With flash, use {fastest_good_speed(camera, :flash).mark} or slower."
+    + "With flash, use {mark_at(shortest_flash_delay(camera))} or slower."
 }

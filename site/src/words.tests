@@ -16,6 +16,24 @@ expect [99, 100, 101].map(tension => "{condition(tension)}") == ["tired", "as ne
 expect speeds_to_use(Camera { first_tension: 87 })
   == "In daylight, use 1/125 or slower. With flash, use 1/60 or slower."
 
+test "for every pair of springs, the flash advice names the first speed that opens the whole frame" {
+  set_time_limit(120s)
+  var advised = List<Text>()
+  for first_tension in 60..=140 {
+    for second_tension in 60..=140 {
+      first_clears = curtain.time_to_reach(first_tension, 95)
+      lag = first_clears - curtain.time_to_reach(second_tension, 0)
+      mark = if lag < 8_000 { "1/125" } else if lag < 10_000 { "X" } else { "1/60" }
+      expect speeds_to_use(Camera { first_tension, second_tension })
+        .ends_with(" With flash, use {mark} or slower.")
+      advised.push(mark)
+    }
+  }
+
+  expect ["1/125", "X", "1/60"].map(mark => advised.count(other => other == mark))
+    == [1_241, 2_942, 2_378]
+}
+
 test "stops have a sign, unless they round to zero" {
   expect [0, 1, 135, 965, 966, 1_000, 1_035, 1_036, 1_975].map(exposure => stops(exposure, 1_000))
     == ["no light", "−10.0", "−2.9", "−0.1", "0.0", "0.0", "0.0", "+0.1", "+1.0"]

@@ -1,7 +1,7 @@
 // Which of a camera's marked speeds can be trusted.
 import ./camera { Camera }
 import ./curtain { Strip }
-import ./dial { Speed }
+import ./dial { Speed, x_delay }
 import ./flash { contact_moment }
 import ./shutter { Delay, Shutter, lets_light_in }
 
@@ -40,6 +40,32 @@ pub fn fastest_good_speed(camera: Camera, lighting: Lighting) -> Speed {
   }
 
   fastest
+}
+
+// The same for flash, but with X on the dial as well as the marked speeds.
+pub fn shortest_flash_delay(camera: Camera) -> Delay {
+  // X takes the place of 1/60, but only on a camera that's safe at X.
+  spec marked = fastest_good_speed(camera, :flash)
+  claim result
+    == (if marked == :sixtieth and is_open_at_contact(camera.at(10_000)) {
+      10_000
+    } else {
+      marked.delay
+    })
+
+  // Nobody who follows the advice gets a black bar, and no safe speed is ruled out.
+  claim every delay: Delay {
+    if delay >= result { is_open_at_contact(camera.at(delay)) }
+  }
+
+  claim every speed: Speed {
+    if is_open_at_contact(camera.at(speed.delay)) { speed.delay >= result }
+  }
+
+  claim if is_open_at_contact(camera.at(10_000)) { 10_000 >= result }
+
+  without_x = fastest_good_speed(camera, :flash).delay
+  if is_good(camera.at(x_delay), :flash) { min(x_delay, without_x) } else { without_x }
 }
 
 // However bad the springs are, there's always a speed to advise.

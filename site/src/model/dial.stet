@@ -35,3 +35,8 @@ pub fn speed_name(delay: Delay) -> Text {
   if Speed.all.first_where(speed => speed.delay == delay) is some(marked) { return marked.mark }
   "1/{(1_000_000 + delay / 2) / delay}"
 }
+
+// A delay as the dial shows it.
+pub fn mark_at(delay: Delay) -> Text {
+  if delay == x_delay { "X" } else { speed_name(delay) }
+}

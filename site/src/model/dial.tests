@@ -6,3 +6,5 @@ expect notches.map(notch_of) == List.filled_by(31, position => position)
 expect speed_name(16_000) == "1/60"
 expect speed_name(1_250) == "1/800"
 expect speed_name(1_800) == "1/556"
+
+expect [8_000, 10_000, 16_000].map(delay => mark_at(delay)) == ["1/125", "X", "1/60"]

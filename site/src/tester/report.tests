@@ -11,7 +11,7 @@ test "a factory camera passes at every speed, and is safe with flash at the slow
   tab = open_tab("/")
   expect conditions(tab)
     == "The first spring is as new, at 100%. | The second spring is as new, at 100%."
-  expect advice(tab) == "In daylight, use 1/1000 or slower. With flash, use 1/60 or slower."
+  expect advice(tab) == "In daylight, use 1/1000 or slower. With flash, use X or slower."
   expect text_of(tab, "tester", "thead th")
     == "Speed | Strip 1 | Strip 48 | Strip 96 | Daylight | Flash"
   expect report_rows(tab) == [
@@ -85,11 +85,29 @@ test "1/125 is safe with flash only if the first curtain is clear before the sec
   tab = open_tab("/")
   set_springs(tab, "tester", 119, 80)
   expect report_rows(tab)[3].ends_with("| Not safe")
-  expect advice(tab).ends_with("With flash, use 1/60 or slower.")
+  expect advice(tab).ends_with("With flash, use X or slower.")
   set_springs(tab, "tester", 127, 100)
   expect report_rows(tab)[3].ends_with("| Safe")
   expect advice(tab).ends_with("With flash, use 1/125 or slower.")
   expect report_rows(tab)[0].starts_with("1/1000 | 1,302 µs +0.4 | 1,975 µs +1.0 | 2,352 µs +1.2 |")
+}
+
+test "X is advised in place of 1/60, but only with springs that are safe at X" {
+  tab = open_tab("/")
+  enter_reading(tab, "Second", "10,42")
+  expect conditions(tab).ends_with("The second spring is tired, at 80%.")
+  expect advice(tab) == "In daylight, use 1/125 or slower. With flash, use X or slower."
+
+  // The second curtain enters at 12,683 µs. The first clears at 12,649, and then at 12,719.
+  set_springs(tab, "tester", 90, 100)
+  expect advice(tab).ends_with("With flash, use X or slower.")
+  set_springs(tab, "tester", 89, 100)
+  expect advice(tab).ends_with("With flash, use 1/60 or slower.")
+}
+
+test "advice of 1/125 for flash isn't slowed to X" {
+  tab = open_tab("/?first=127&second=100")
+  expect advice(tab) == "In daylight, use 1/125 or slower. With flash, use 1/125 or slower."
 }
 
 test "each row has what the lessons give for the same springs and speed" {
