@@ -222,8 +222,11 @@ every bench, the mystery camera's too.
 | game/ | The mystery frames |
 | tester/ | The tester's fields, its report and its link |
 
-The page uses Stet's look and icons, and extra/data_table for the report. It leaves out widgets/tabs,
-since the chapters are read in order and the rows of buttons set values without switching panels. It
-leaves out widgets/range_slider, since each slider has one thumb, and extra/zoomable, since a click
-on a picture chooses a strip. It leaves out widgets/toasts, since "Copied." has to stay beside its
-link, and go when that does.
+The page uses Stet's look and icons. It leaves out extra/data_table, which brings 23 KB of download
+and markup.attribute_text, an opt-out from the check against injected markup. So the report is a
+plain table, whose rows become cards on a phone, and package.stet forbids that opt-out.
+
+It leaves out widgets/tabs, since the chapters are read in order and the rows of buttons set values
+without switching panels. It leaves out widgets/range_slider, since each slider has one thumb, and
+extra/zoomable, since a click on a picture chooses a strip. It leaves out widgets/toasts, since
+"Copied." has to stay beside its link, and go when that does.

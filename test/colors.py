@@ -68,6 +68,10 @@ with open_site() as tab:
     expect_hue(tab, "#flash .finding b", "color", is_green)
     expect_hue(tab, ".safe-window", "fill", is_green)
 
+    # The bench is at 1/1000, and only that row of the report is marked.
+    chosen, *others = styles(tab, ".report tbody tr", "background-color")
+    assert len(set(others)) == 1 and chosen not in others, (chosen, others)
+
     # A factory camera is safe with flash at the last two speeds, and passes at all of them.
     expect_hue(tab, ".report tr:nth-child(-n + 4) td:last-child b", "color", is_red)
     expect_hue(tab, ".report tr:nth-child(n + 5) td:last-child b", "color", is_green)

@@ -1,6 +1,4 @@
 // What the tester makes of a camera: its springs, the speeds to use, and a row for each speed.
-import fields
-import extra/data_table { Column }
 import ../model/camera { Camera }
 import ../model/curtain { Strip, Tension }
 import ../model/dial { Speed }
@@ -8,27 +6,14 @@ import ../model/flash { contact_moment }
 import ../model/shutter { Curtain, Delay, Shutter }
 import ../words
 
-data Row { speed: Speed }
-
-Row is fields.Fields
-
 table Measured | strip: Strip {
   bottom       | 0
   middle       | 47
   top          | 95
 }
 
-fn column(field: Str, label: Str) -> Column { data_table.column(field, label, has_data: false) }
-
 // `chosen` is the bench's delay, which only marks a row.
 pub view Report(camera: Camera, chosen: Delay, on.choose: Delay) {
-  live columns = [column("mark", "Speed")]
-    + Measured.all.map(measured => column(measured.name, "Strip {measured.strip + 1}"))
-    + [column("daylight", "Daylight"), column("flash", "Flash")]
-
-  live table =
-    data_table.table(Speed.all.map(speed => Row { speed }), row => row.speed.name, @columns)
-
   <div class="report">
     <h3 dir="auto">
       if camera.name.is_blank() { "The report" } else { {camera.name} }
@@ -42,21 +27,27 @@ pub view Report(camera: Camera, chosen: Delay, on.choose: Delay) {
       "Each exposure is in microseconds, and then in stops from the delay. Choose a row to put the "
       "bench below at that speed."
     </p>
-    <data_table.Table table={@table} label="Each marked speed">
-      view cell(row, field) {
-        if field == "mark" {
-          <button
-            class="plain row-link"
-            aria-current={row.speed.delay == chosen}
-            on.click={on.choose(row.speed.delay)}
-          >
-            {row.speed.mark}
-          </button>
-        } else {
-          <Result shutter={camera.at(row.speed.delay)} field={field}/>
+    <table aria-label="Each marked speed">
+      <thead>
+        <tr>
+          <th>"Speed"</th>
+          for measured in Measured.all { <th>"Strip {measured.strip + 1}"</th> }
+          <th>"Daylight"</th>
+          <th>"Flash"</th>
+        </tr>
+      </thead>
+      <tbody>
+        for speed in Speed.all {
+          // The whole row takes a click. Its button is there for the keyboard.
+          <tr on.click={on.choose(speed.delay)}>
+            <td>
+              <button class="plain" aria-current={speed.delay == chosen}>{speed.mark}</button>
+            </td>
+            <Results shutter={camera.at(speed.delay)}/>
+          </tr>
         }
-      }
-    </data_table.Table>
+      </tbody>
+    </table>
   </div>
 }
 
@@ -67,22 +58,32 @@ view Condition(curtain: Curtain, tension: Tension) {
   </p>
 }
 
-view Result(shutter: Shutter, field: Str) {
-  if Measured.from_name(field) is some(measured) {
+view Results(shutter: Shutter) {
+  for measured in Measured.all {
     exposure = shutter.exposure(measured.strip)
-    <span class="figures">
-      <span class="time-lit">{words.microseconds(exposure)}</span>" "
-      <span class="stops">{words.stops(exposure, shutter.delay)}</span>
-    </span>
-  } else if field == "daylight" {
+    <Cell heading="Strip {measured.strip + 1}">
+      <span class="figures">
+        <span class="time-lit">{words.microseconds(exposure)}</span>" "
+        <span class="stops">{words.stops(exposure, shutter.delay)}</span>
+      </span>
+    </Cell>
+  }
+
+  <Cell heading="Daylight">
     verdict = words.daylight_verdict(shutter)
     <b class={if verdict == "Pass" { "good" } else { "bad" }}>
       {verdict}
     </b>
-  } else {
+  </Cell>
+  <Cell heading="Flash">
     verdict = words.flash_verdict(shutter, contact_moment(shutter))
     <b class={if verdict == "Safe" { "good" } else { "bad" }}>
       {verdict}
     </b>
-  }
+  </Cell>
+}
+
+// A cell repeats its column's heading on a phone, where its row becomes a card.
+view Cell(heading: Str, children: view()) {
+  <td><span class="heading">"{heading} "</span>children()</td>
 }

@@ -134,13 +134,29 @@ test "each row has what the lessons give for the same springs and speed" {
 test "the report fits any screen without scrolling sideways" {
   tab = open_tab("/")
   set_springs(tab, "tester", 140, 60)
-  for width in [320, 390, 600, 641, 700, 768, 1024] {
+  for width in [320, 390, 600, 641, 700, 768, 769, 1024] {
     tab.resize(width, 800)
     for box in tab.bounding_boxes(part("tester", "tbody tr > *")) {
       expect box.x >= 0.0 and box.x + box.width <= F64(width)
     }
 
     expect not tab.overflows_horizontally(part("tester", ".tester"))
-    expect not tab.overflows_horizontally(part("tester", ".report div:has(> table)"))
+    expect not tab.overflows_horizontally(part("tester", ".report"))
   }
+}
+
+test "a row can be chosen from the keyboard" {
+  tab = open_tab("/")
+  tab.press_in(button("tester", "1/60"), each("enter", "space"))
+  expect text_of(tab, "tester", ".setting .figure") == "100% | 100% | 16,000 µs · 1/60 s"
+}
+
+test "on a phone, a row is a card that labels its figures, and any part of it chooses it" {
+  tab = open_tab("/?first=87&second=100")
+  tab.resize(320, 800)
+  expect report_rows(tab).size == 6
+  expect report_rows(tab)[2]
+    == "1/250 | Strip 1 3,807 µs −0.1 | Strip 48 3,376 µs −0.2 | Strip 96 3,135 µs −0.4 | Daylight Fail | Flash Not safe"
+  tab.click(part("tester", "tbody tr:nth-child(3) td:last-child"))
+  expect text_of(tab, "tester", ".setting .figure") == "87% | 100% | 4,000 µs · 1/250 s"
 }
