@@ -6,10 +6,10 @@ import ../model/flash { contact_moment }
 import ../model/shutter { Curtain, Delay, Shutter }
 import ../words
 
-table Measured | strip: Strip {
-  bottom       | 0
-  middle       | 47
-  top          | 95
+table Measured | strip: Strip | heading: Str {
+  bottom       | 0            | "Bottom"
+  middle       | 47           | "Middle"
+  top          | 95           | "Top"
 }
 
 // `chosen` is the bench's delay, which only marks a row.
@@ -24,14 +24,15 @@ pub view Report(camera: Camera, chosen: Delay, on.choose: Delay) {
       <p class="advice">{words.speeds_to_use(camera)}</p>
     </div>
     <p class="key">
-      "Each exposure is in microseconds, and then in stops from the delay. Choose a row to put the "
-      "bench below at that speed."
+      "Bottom, Middle and Top are strips 1, 48 and 96 of the picture. Each exposure is in "
+      "microseconds, and then in stops from the delay. Choose a row to put the bench below at that "
+      "speed."
     </p>
     <table aria-label="Each marked speed">
       <thead>
         <tr>
           <th>"Speed"</th>
-          for measured in Measured.all { <th>"Strip {measured.strip + 1}"</th> }
+          for measured in Measured.all { <th>{measured.heading}</th> }
           <th>"Daylight"</th>
           <th>"Flash"</th>
         </tr>
@@ -61,7 +62,7 @@ view Condition(curtain: Curtain, tension: Tension) {
 view Results(shutter: Shutter) {
   for measured in Measured.all {
     exposure = shutter.exposure(measured.strip)
-    <Cell heading="Strip {measured.strip + 1}">
+    <Cell heading={measured.heading}>
       <span class="figures">
         <span class="time-lit">{words.microseconds(exposure)}</span>" "
         <span class="stops">{words.stops(exposure, shutter.delay)}</span>

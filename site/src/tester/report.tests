@@ -12,8 +12,9 @@ test "a factory camera passes at every speed, and is safe with flash at the slow
   expect conditions(tab)
     == "The first spring is as new, at 100%. | The second spring is as new, at 100%."
   expect advice(tab) == "In daylight, use 1/1000 or slower. With flash, use X or slower."
-  expect text_of(tab, "tester", "thead th")
-    == "Speed | Strip 1 | Strip 48 | Strip 96 | Daylight | Flash"
+  expect text_of(tab, "tester", "thead th") == "Speed | Bottom | Middle | Top | Daylight | Flash"
+  expect text_of(tab, "tester", ".key:has(+ table)")
+    .starts_with("Bottom, Middle and Top are strips 1, 48 and 96 of the picture.")
   expect report_rows(tab) == [
     "1/1000 | 1,000 µs 0.0 | 1,000 µs 0.0 | 1,000 µs 0.0 | Pass | Not safe",
     "1/500 | 2,000 µs 0.0 | 2,000 µs 0.0 | 2,000 µs 0.0 | Pass | Not safe",
@@ -156,7 +157,7 @@ test "on a phone, a row is a card that labels its figures, and any part of it ch
   tab.resize(320, 800)
   expect report_rows(tab).size == 6
   expect report_rows(tab)[2]
-    == "1/250 | Strip 1 3,807 µs −0.1 | Strip 48 3,376 µs −0.2 | Strip 96 3,135 µs −0.4 | Daylight Fail | Flash Not safe"
+    == "1/250 | Bottom 3,807 µs −0.1 | Middle 3,376 µs −0.2 | Top 3,135 µs −0.4 | Daylight Fail | Flash Not safe"
   tab.click(part("tester", "tbody tr:nth-child(3) td:last-child"))
   expect text_of(tab, "tester", ".setting .figure") == "87% | 100% | 4,000 µs · 1/250 s"
 }
