@@ -69,8 +69,16 @@ playing from the pictures alone, both rightly and wrongly.
 
 **The tester's advice never allows a marked speed that fails in daylight, or a flash speed at which
 the frame isn't wholly open, and never rules out a good one.** That's proved of the two speeds that
-are chosen, for every pair of springs, and so is that 1/30 is always good. Putting them into the
-sentence, and showing it for the camera that's on the tester, is only tested.
+are chosen, for every pair of springs, and so is that 1/30 is always good. For flash, that includes
+X, and every delay that's longer than the one advised. Putting them into the sentence, and showing it
+for the camera that's on the tester, is only tested. The sentence about flash is tested for all 6,561
+pairs of springs.
+
+**X is called the safe speed only where it is.** It's proved that there's a sentence about X exactly
+when the delay is 10,000 µs, and that it's "This is X, the safe speed for flash." exactly when the
+camera's own flash would then find all 96 strips open. Adding it to the finding is only tested. So is
+that the button changes no spring, and gives the same picture as sliding to X and letting the camera
+time it.
 
 **Every figure and verdict in the report is what the lessons give for the same springs and speed.**
 The exposures and "Safe" come from the lessons' own proved functions. It's proved that the verdict is
@@ -114,8 +122,9 @@ The limits on a tension, a delay, a strip and the wheel's speed are checked at r
 slider sets them.
 
 Two scripts in test/ look at what the style sheets do. One sees that every control shows its focus.
-The other reads the colors that mean something: each curtain's, the verdicts' and the dark room's.
-No test reads the rest. A third opens a link twice in one tab, and has the browser refuse to copy.
+The other reads the colors that mean something: each curtain's, the verdicts', the chosen row's and
+the dark room's. No test reads the rest. A third opens a link twice in one tab, and has the browser
+refuse to copy.
 
 ## The red X
 
