@@ -152,6 +152,7 @@ test "a flash is safe, in words and in both drawings, just while the graph has e
     }
 
     finding = text_of(tab, "flash", ".finding")
+    is_at_x = trial.notch == 20
     if from < until {
       windows += 1
 
@@ -162,11 +163,15 @@ test "a flash is safe, in words and in both drawings, just while the graph has e
         <= 0.0
         < drawn_height(tab, ".second", until + 10)
 
-      expect finding.ends_with("open from {from.with_commas()} until {until.with_commas()} µs.")
+      remark = if is_at_x { " This is X, the safe speed for flash." } else { "" }
+      expect finding.ends_with(
+        "open from {from.with_commas()} until {until.with_commas()} µs.{remark}"
+      )
       expect tab.attribute(block, "x") == "{from}"
       expect tab.attribute(block, "width") == "{until - from}"
     } else {
-      expect finding.ends_with("never open.") and tab.count(block) == 0
+      remark = if is_at_x { " This is X, too fast for these springs." } else { "" }
+      expect finding.ends_with("never open.{remark}") and tab.count(block) == 0
     }
   }
 
