@@ -20,96 +20,104 @@ been tried only in Chromium.
 
 ## The rules that it keeps
 
-The proofs are about the model, the painter's calls and a few of the words. None says what a view
-draws, or which shot a view passes on, so each rule below also says what's only tested.
+The proofs cover the shutter's arithmetic, the game's rules, a few sentences, and what the code that
+paints a picture is asked to do. They hold for every setting. **That the page shows those answers,
+for the right camera and moment, is only tested.** That goes for every rule below.
 
 **A strip's exposure is exactly the whole microseconds between its uncovering and its covering, and
-is never negative.** It's proved, for every setting and strip, that the exposure equals a count of
-the microseconds in which the first curtain has reached the strip and the second hasn't. So is the
-part of it that a strip has had at any moment. Where the second curtain gets there first, it's 0.
-It's proved too that a strip's light in daylight is that time as a share of the delay, and that the
-painter never shades a strip by any other amount of light. That the stopwatch, the bars and the
-pixels show it is tested. The pixel test reads all 96 strips, against a plain version of the shutter.
+is never negative.**
+- Proved: the exposure, in all or so far, is the number of microseconds in which the first curtain
+  has reached the strip and the second hasn't. Where the second gets there first, it's 0.
+- Proved: in daylight, a strip's light is that time as a share of the delay, and no other amount of
+  light is used to shade it.
+- Only tested: that every strip does get its shade. A test reads the pixels of all 96.
 
 **A curtain's travel depends on its own spring and its own release, and never on the other spring.**
-That's proved of the moment at which each curtain gets to each strip, and so is the formula for it.
+- Proved: this holds for the moment at which each curtain gets to each strip, and those moments
+  follow a steady acceleration from rest.
 
-**The drawing of the camera, the graph and the sentences agree on where each curtain is.** That's
-only tested, by comparing them on the page at 65 settings. The formula for the drawn edge is tested
-at every tension and strip.
+**The drawing of the camera, the graph and the sentences agree on where each curtain is.**
+- Only tested, by comparing them on the page at 65 settings. The formula for the drawn edge is tested
+  at every tension and strip.
 
-**A flash is called safe only when the entire frame is open at that instant.** It's proved that the
-verdict is "Safe" exactly when all 96 strips are open, that the safe window holds exactly those
-moments, and that the count of lit strips is 96 exactly then. That the page gives the verdict for the
-right moment is tested at both ends of the window, as are the green block and its sentence. So
-is that the drawing of the camera then has no cloth over the film.
+**A flash is called safe only when the entire frame is open at that instant.**
+- Proved: the verdict is "Safe" exactly when all 96 strips are open. Those are just the moments in
+  the safe window, and just the ones at which 96 strips are counted as lit.
+- Only tested: the graph's green block, the sentence that gives the window, and that no cloth is
+  then drawn over the film.
 
-**A safe picture has no dark strip, and one that isn't safe has at least one.** It's proved that,
-from the flash on, every strip has full light exactly when the flash is safe, and that a strip that
-it missed has at most a tenth. It's also proved that the painter puts no shade or stripe over a strip
-that the flash lit. Drawing the scene underneath is only tested, by reading all 96 strips on the
-bench and on the contact sheet. So is that a sheet's pictures keep in step with their captions.
+**A safe picture has no dark strip, and one that isn't safe has at least one.**
+- Proved: from the flash on, all the strips have full light exactly when the flash is safe. A strip
+  that it missed has at most a tenth, and one that it lit gets no shade or stripe.
+- Only tested: the pixels, in all 96 strips on the bench and on the contact sheet, and that a sheet's
+  pictures keep in step with their captions.
 
-**A flash takes no time.** It's proved that the room is lit in the flash's own microsecond and no
-other, so a flash that isn't safe never shines through a wholly open frame. That the drawing of the
-camera follows this, and that a played shot doesn't skip the flash, is tested.
+**A flash takes no time.**
+- Proved: the room is lit in the flash's own microsecond and no other. So a flash that isn't safe
+  never shines through a wholly open frame.
+- Only tested: that a played shot doesn't skip the flash.
 
-**Mystery pictures come from the same curtain model as the lessons.** A mystery holds no picture. It
-gives a `Shot`, as a lesson does, and one view paints them all. It's proved that this shot differs
-from a healthy camera's in the culprit's spring and nothing else, and that the spring is weaker if
-it's tired and stronger if it's overwound. It's proved that the view paints no shot but the one it's
-given, and no wheel but that shot's. That the game gives it the mystery's shot is only tested. One
-mystery of each of the eight kinds, and each healthy picture, is compared with a lesson's bench at
-the same settings, at 288 points across the picture.
+**Mystery pictures come from the same curtain model as the lessons.** A mystery holds only a camera's
+settings, and is painted by the same code as a lesson.
+- Proved: it differs from a healthy camera in one spring and nothing else. That spring is weaker if
+  it's tired, and stronger if it's overwound.
+- Proved: a picture, with its wheel, is painted from no settings but those that it's given.
+- Only tested: that the game gives it the mystery's settings. One mystery of each of the eight kinds,
+  and each healthy picture, is compared with a lesson's picture at 288 points.
 
-**A guess scores exactly when it names the curtain whose spring spoiled the picture.** That's proved
-of each frame's mark and of the score. So is that a frame can't be skipped, that only its first guess
-is kept, and that a guessed frame winds on to the next. Showing the marks and the score is tested, by
-playing from the pictures alone, both rightly and wrongly.
+**A guess scores exactly when it names the curtain whose spring spoiled the picture.**
+- Proved: this holds for each frame's mark and for the score. A frame can't be skipped, only its first
+  guess is kept, and a guessed frame winds on to the next.
+- Only tested: that the picture on show is the frame that's being marked, and the explanation that
+  follows a guess. The tests play from the pictures alone, both rightly and wrongly.
 
 **The tester's advice never allows a marked speed that fails in daylight, or a flash speed at which
-the frame isn't wholly open, and never rules out a good one.** That's proved of the two speeds that
-are chosen, for every pair of springs, and so is that 1/30 is always good. For flash, that includes
-X, and every delay that's longer than the one advised. Putting them into the sentence, and showing it
-for the camera that's on the tester, is only tested. The sentence about flash is tested for all 6,561
-pairs of springs.
+the frame isn't wholly open, and never rules out a good one.**
+- Proved: this holds for the daylight speed and the flash speed that are chosen, with X counted for
+  flash. Every delay longer than the one advised for flash is safe too, and 1/30 is always good.
+- The proof is for a flash that the camera times, and for springs rounded to a whole percent. It
+  leaves no margin for a real camera that's slightly off those.
+- Only tested: naming those speeds in the sentence. For flash, all 6,561 pairs of springs are tried.
 
-**X is called the safe speed only where it is.** It's proved that there's a sentence about X exactly
-when the delay is 10,000 µs, and that it's "This is X, the safe speed for flash." exactly when the
-camera's own flash would then find all 96 strips open. Adding it to the finding is only tested. So is
-that the button changes no spring, and gives the same picture as sliding to X and letting the camera
-time it.
+**X is called the safe speed only where it is.**
+- Proved: there's a sentence about X exactly when the delay is 10,000 µs. It's "This is X, the safe
+  speed for flash." exactly when the camera's own flash would then find all 96 strips open.
+- Only tested: that the button changes no spring, and gives the same picture as sliding to X and
+  letting the camera time it.
 
 **Every figure and verdict in the report is what the lessons give for the same springs and speed.**
-The exposures and "Safe" come from the lessons' own proved functions. It's proved that the verdict is
-"Pass" exactly when all 96 strips are out by under a fifth. That the lessons, which judge by the top
-strip, let off those same speeds is tested, for all 6,561 pairs of springs. The stops are tested for
-every exposure that a marked speed can give. What each row shows is only tested, by hand-worked
-cases and by comparing three cameras with the lessons' benches.
+- Proved: the exposures and "Safe", as above, since the report uses the lessons' own code for them.
+  A speed gets "Pass" exactly when all 96 strips differ from the delay by less than a fifth of it.
+- Only tested: that the lessons, which judge by the top strip, accept those same speeds, for all 6,561
+  pairs of springs. The stops are tested for every exposure that a marked speed can give, and the
+  rows by hand-worked cases and by comparing three cameras with the lessons' benches.
 
-**A copied link opens exactly the camera and name that it was copied from.** It's proved that the
-query that's written for any camera and name reads back as the same ones. The rest of the address,
-copying it, opening it and refusing a damaged one are only tested.
+**A copied link opens exactly the camera and name that it was copied from.**
+- Proved: any springs and name that are written into a link read back the same.
+- Only tested: that the link is made from the camera on show, the rest of the address, copying it,
+  opening it and refusing a damaged one.
+- **A known bug:** a reading that's typed but not entered can undo a later move of that spring's
+  slider. On a touch screen, the link is then for the wrong spring. REVIEWS.md has the steps.
 
 These are proved as well:
 - A reading gives the spring whose travel time is nearest, and the weaker on a tie. A spring's
   reading is its travel time to the nearest hundredth, with halves rounded up. Reading what was
-  typed, and keeping the fields in step with the sliders, is only tested.
+  typed, and keeping the fields in step with the sliders, is only tested. See the known bug above.
 - Matched springs expose every strip equally. If the first is the weaker, no strip gets more than
   the delay, and if the second is, none gets less.
 - The flash's counts are exactly the strips that are lit, those that each curtain is over, and those
   that both are over. Putting them into sentences is only tested.
 - A dark top or a closed slit is diagnosed only if the first spring is the weaker, and a pale top only
-  if the second is. The count of strips with no light is exact. Where there are none, a fault is let
-  off exactly when the top strip is out by under a fifth. The wording is only tested.
-- The commentary says that the whole frame is open exactly when it is.
+  if the second is. The count of strips with no light is exact. Where there are none, a picture is
+  accepted exactly when the top strip is out by under a fifth. The wording is only tested.
+- The opening bench's commentary says that the whole frame is open exactly when it is.
 - A slit that has closed never opens again further up the film.
-- A frame's caption gives the wheel's blur exactly when every strip of the wheel gets some light.
+- A frame of the wheel has a blur in its caption just when all of the wheel gets some light.
 - As long as a strip gets some light, its error in microseconds is the same at every delay.
 - In a daylight mystery, the top strip gets under a quarter of its light if the first curtain is to
   blame, and over seven quarters if the second is.
 
-The claims on the painter and its view rely on Stet's model of a page, which is experimental.
+The proofs about painting rely on Stet's model of a page, which is experimental.
 
 These are only tested:
 - That a flash mystery can be solved from its picture. The test tries all 36 of them.
