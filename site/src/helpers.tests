@@ -16,6 +16,23 @@ pub fn set_springs(tab: BrowserTab, lesson: Str, first: Int, second: Int) {
   tab.type(slider(lesson, "Second spring"), "{second}")
 }
 
+pub fn open_phone(address: Str, width: Int) -> BrowserTab {
+  tab = test_tabs.open_blank_tab()
+  tab.add_touch_screen()
+  tab.resize(width, 800)
+  tab.visit(address)
+  tab
+}
+
+// Lands a finger at this share of the way across a control, moves it by so many pixels, and lifts it.
+pub fn slide_finger(tab: BrowserTab, control: Str, across: F64, right: F64, down: F64) {
+  box = tab.bounding_box(control)
+  (x, y) = (across * box.width, box.height / 2.0)
+  tab.finger_down(control, x, y)
+  tab.finger_move(control, x + right, y + down)
+  tab.finger_up()
+}
+
 // The tester's field for a curtain, which is "First" or "Second".
 pub fn reading_field(curtain: Str) -> Text { "{curtain} curtain, in ms" }
 
