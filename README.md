@@ -186,6 +186,17 @@ The ticket for this chapter left these open:
 - Changing a link's camera or its speed adds `changed=yes` to the address. Otherwise a browser
   wouldn't load the page again for the same link, and would go on showing the changed camera.
 
+## On a touch screen
+
+A swipe that scrolls the page changes nothing else, on any bench.
+
+- A finger does nothing to a slider or the graph as it lands. A tap counts when it lifts.
+- **A slanting swipe goes by how it starts.** If its first 16 px are more sideways than up or down, it
+  drags the control and doesn't scroll. Otherwise it only scrolls. On an exact diagonal the browser
+  chooses, and it's never both.
+- A touch that only stops the page from gliding isn't a tap.
+- The upright slider beside a picture is dragged up and down, so a finger on it never scrolls.
+
 ## When one curtain overtakes the other
 
 If the first spring is weak enough beside the second, the second curtain catches up and the slit

@@ -5,10 +5,12 @@ import ../model/curtain { Strip, strip_count, top_strip }
 import ../model/flash
 import ../model/shot { Shot }
 import ./playback { playback }
+import ./touch { finger }
 
 pub view Chart(shot: Shot, strip: Strip, player: playback) {
   // This is the pointer that's dragging, if any is.
   var holder: Int? = none
+  live touch = finger(on.tap: seek_to(value))
 
   live end = shot.ends_at()
   live uncovering = points(List.filled_by(strip_count, each => shot.shutter.uncovered_at(each)))
@@ -31,11 +33,20 @@ pub view Chart(shot: Shot, strip: Strip, player: playback) {
       on.pointerdown={
         if event.button != 0 { return }
         @holder = event.id
-        seek_to(event)
+        @touch.pointer_down(event)
+        if not @touch.may_be_scrolling { seek_to(event) }
       }
-      on.pointermove={if @holder == event.id { seek_to(event) }}
-      on.pointerup={@holder = none}
+      on.pointermove={
+        if @holder != event.id { return }
+        @touch.pointer_move(event)
+        if not @touch.may_be_scrolling { seek_to(event) }
+      }
+      on.pointerup={
+        @holder = none
+        @touch.pointer_up(event)
+      }
       on.pointercancel={@holder = none}
+      on.touchstart={@touch.touch_start(event.handle)}
     >
       for tick in ticks(@end) { <path class="grid" d="M {tick} 0 V {strip_count}"/> }
       <polygon

@@ -5,7 +5,6 @@
 }
 
 .figure { font-variant-numeric: tabular-nums; font-weight: 400; }
-input { grid-column: 1 / -1; }
 
 .adjustments { display: grid; grid-template-columns: 1fr 1fr; gap: 0.4rem 1.5rem; }
 .across { grid-column: 1 / -1; }

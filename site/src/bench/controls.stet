@@ -3,6 +3,7 @@ import ../model/curtain { Tension, strongest_tension, weakest_tension }
 import ../model/dial { Speed, notch_of, notches, speed_name }
 import ../model/shutter { Delay, Shutter }
 import ../words { microseconds }
+import ./slider { Slider }
 
 // All three adjustments, for the lessons that go inside the camera.
 pub view Adjustments(edit shutter: Shutter) {
@@ -47,16 +48,16 @@ pub view SpeedDial(edit delay: Delay) {
   </div>
 }
 
-pub view Setting(name: Str, reading: Str, position: Int, on.slide: Int, ...input) {
+pub view Setting(name: Str, reading: Str, position: Int, on.slide: Int, ...Slider) {
   <label class="setting">
     <span>{name}</span>
     <span class="figure">{reading}</span>
-    <input
-      type="range"
+    <Slider
+      class="across"
       aria-label={name}
       aria-valuetext={reading}
-      value={position}
-      on.input={on.slide(value)}
+      position={position}
+      on.slide={on.slide(value)}
       ...
     />
   </label>

@@ -1,6 +1,7 @@
 // The controls that move a bench through time.
 import icons { Icon }
 import ./playback { playback }
+import ./slider { Slider }
 import ../words { microseconds }
 
 // How far an arrow key moves. With Shift held, the slider takes its own step of one microsecond.
@@ -19,15 +20,14 @@ pub view PlayButton(player: playback) {
 }
 
 pub view TimeSlider(player: playback) {
-  <input
-    type="range"
+  <Slider
     class="time"
     aria-label="Time"
     aria-valuetext={microseconds(player.moment)}
     min="0"
     max={player.last_moment}
-    value={player.moment}
-    on.input={player.seek(value)}
+    position={player.moment}
+    on.slide={player.seek(value)}
     on.keydown.left.prevent={player.seek(player.moment - key_step)}
     on.keydown.right.prevent={player.seek(player.moment + key_step)}
     on.keydown.down.prevent={player.seek(player.moment - key_step)}

@@ -24,6 +24,9 @@
   appearance: none;
   background: none;
   cursor: ns-resize;
+
+  /* It follows a finger from the moment that it lands, so that finger mustn't scroll as well. */
+  touch-action: none;
 }
 
 /* The look puts a slider's focus ring on its thumb, where the arrow's shape would cut it off. */

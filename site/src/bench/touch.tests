@@ -1,7 +1,9 @@
 // What a finger does to the controls. It may only be scrolling the page.
 import random
 import test_tabs { BrowserTab, css }
-import ../helpers { open_phone, part, reading_field, readings, slide_finger, slider, text_of }
+import ../helpers {
+  open_phone, part, reading_field, readings, scroll_to_middle, slide_finger, slider, text_of,
+}
 
 with test_tabs
 
@@ -19,7 +21,7 @@ test "swiping up over the tester's bench scrolls the page, and leaves the Zorki 
     (slider("tester", "Time"), 0.5),
     (part("tester", ".chart"), 0.5),
   ] {
-    tab.hover(control)
+    scroll_to_middle(tab, control)
     before = top_of_page(tab)
     slide_finger(tab, control, across, 0.0, -190.0)
     expect top_of_page(tab) < before - 100.0
@@ -43,8 +45,60 @@ test "a sideways drag moves a spring, and scrubs the graph" {
   expect text_of(tab, "tester", ".clock") == "4,000 µs"
 }
 
+test "a tap sets a slider or the graph when the finger lifts" {
+  tab = open_phone(zorki, 390)
+  spring = slider("tester", "First spring")
+  tab.tap(spring)
+  expect text_of(tab, "tester", ".spring") == "100% | 100%"
+
+  // This one is on the thumb, where a mouse's click would do nothing.
+  slide_finger(tab, spring, 0.52, 0.0, 0.0)
+  expect text_of(tab, "tester", ".spring") == "102% | 100%"
+  tab.tap(part("tester", ".chart"))
+  expect text_of(tab, "tester", ".clock") == "8,000 µs"
+}
+
+test "a slanting swipe either drags or scrolls, as its start was more sideways or more upright" {
+  set_time_limit(120s)
+  tab = open_phone(zorki, 390)
+  for control in [slider("tester", "Time"), part("tester", ".chart")] {
+    for (up, is_drag) in [(70.0, true), (90.0, false)] {
+      tab.press_in(slider("tester", "Time"), "end")
+      scroll_to_middle(tab, control)
+      before = top_of_page(tab)
+      slide_finger(tab, control, 0.5, -80.0, -up)
+      expect (top_of_page(tab) == before) == is_drag
+      expect (text_of(tab, "tester", ".clock") != "16,000 µs") == is_drag
+    }
+
+    // An exact diagonal may do either, but not both.
+    for (right, down) in [(-80.0, -80.0), (80.0, -80.0), (80.0, 80.0), (-80.0, 80.0)] {
+      tab.press_in(slider("tester", "Time"), "end")
+      scroll_to_middle(tab, control)
+      before = top_of_page(tab)
+      slide_finger(tab, control, 0.5, right, down)
+      expect (top_of_page(tab) == before) == (text_of(tab, "tester", ".clock") != "16,000 µs")
+    }
+  }
+}
+
+test "a swipe doesn't pause a shot, and the keys work after it" {
+  tab = open_phone(zorki, 390)
+  time = slider("tester", "Time")
+  tab.set_frame_rate(4)
+  tab.tap(part("tester", ".play"))
+  for control in [time, part("tester", ".chart")] {
+    scroll_to_middle(tab, control)
+    slide_finger(tab, control, 0.9, 0.0, -190.0)
+    expect text_of(tab, "tester", ".play") == "Pause"
+  }
+
+  tab.press_in(time, "end")
+  expect text_of(tab, "tester", ".transport > *") == "Release | 16,000 µs"
+}
+
 // Whatever a bench has that takes a press, including anything that's added later.
-const controls = ".bench :is(input, button, summary, svg[role=img], canvas, tr)"
+const controls = ".bench :is(input, button, summary, svg[role=img], canvas, tr):not(button *, tr *)"
 
 test "a swipe that scrolls the page changes nothing else, wherever it lands on any bench" {
   set_time_limit(240s)
@@ -58,22 +112,25 @@ test "a swipe that scrolls the page changes nothing else, wherever it lands on a
   lesson = each("slit", "springs", "flash", "wheel", "mystery", "tester")
   section = css("#{lesson}")
   corner = tab.bounding_box(section)
-  var rng = random.new(1), scrolls = 0
   boxes = tab.bounding_boxes(part(lesson, controls))
+  var rng = random.new(1), scrolls = 0
   for box in boxes {
     x = box.x - corner.x + box.width * (0.1 + 0.8 * rng.float())
     y = box.y - corner.y + box.height / 2.0
-    down = (if rng.chance(0.5) { 1.0 } else { -1.0 }) * (40.0 + 60.0 * rng.float())
-    right = down * (1.8 * rng.float() - 0.9)
-
     tab.scroll_by(css("html"), 0.0, tab.bounding_box(section).y + y - 400.0)
     before = tab.screen()
     tab.finger_down(section, x, y)
     (top, on_landing) = (top_of_page(tab), tab.screen())
+
+    // The finger heads for the middle of the screen, so as to stay on it.
+    inward = if x < corner.width / 2.0 { 1.0 } else { -1.0 }
+    is_low = tab.bounding_box(section).y + y > 400.0
+    down = (if is_low { -1.0 } else { 1.0 }) * (40.0 + 60.0 * rng.float())
+    right = inward * 0.9 * rng.float() * down.abs()
     tab.finger_move(section, x + right, y + down)
 
-    // A finger that has begun to scroll may go on in any direction.
-    tab.finger_move(section, x + right + 150.0 * rng.float() - 75.0, y + down)
+    // Once it has begun to scroll, it may go on in any direction.
+    tab.finger_move(section, x + right + inward * 80.0, y + down)
     tab.finger_up()
     if top_of_page(tab) != top {
       scrolls += 1

@@ -141,7 +141,8 @@ test "the graph is dragged to scrub, and lets go when the drag ends or is interr
   tab.point_at(graph, 8_000.0, 50.0)
   expect now(tab) == 0
 
-  tab.finger_down(graph, 12_000.0, 50.0)
+  tab.finger_down(graph, 6_000.0, 50.0)
+  tab.finger_move(graph, 12_000.0, 50.0)
   tab.cancel_touch()
   tab.point_at(graph, 2_000.0, 50.0)
   expect (now(tab) - 12_000).abs() < 50
