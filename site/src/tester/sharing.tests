@@ -75,6 +75,26 @@ test "a name of over 40 characters is refused, so it never gets into a link" {
   expect text_of(tab, "tester", "h3") == "The report" and not tab.is_visible(refusal)
 }
 
+test "nothing is copied while a reading or the name is refused" {
+  not_copied = "Not copied. Correct the entry above first."
+  tab = open_tab("/")
+  tab.set_clipboard("her shopping list")
+  tab.type(reading_field("First"), "13")
+  tab.click("Copy link")
+  expect tab.copied() == "her shopping list" and shown(tab).is_empty()
+  expect text_of(tab, "tester", ".sharing .outcome") == not_copied
+
+  enter_reading(tab, "First", "10")
+  expect not tab.is_visible(not_copied)
+  expect copy_link(tab) == "/?first=87&second=100#tester"
+
+  tab.set_clipboard("her shopping list")
+  tab.type(name_field, "a".repeat(41))
+  tab.click("Copy link")
+  expect tab.copied() == "her shopping list" and shown(tab).is_empty()
+  expect text_of(tab, "tester", ".sharing .outcome") == not_copied
+}
+
 test "the longest name and its link fit a phone" {
   tab = open_tab("/?first=140&second=140&name={"W".repeat(40)}")
   tab.resize(320, 800)
