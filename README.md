@@ -171,6 +171,8 @@ link to the report. **It models one make of shutter, and other makes' readings d
 - A link ends as in `?first=87&second=100&name=Zorki#tester`, and opens that camera at 1/1000. The
   name is optional, and has up to 40 characters. Other parameters are ignored. A link that's shown
   is never for an earlier camera.
+- While either reading or the name is refused, "Copy link" copies nothing, and says "Not copied.
+  Correct the entry above first." That goes once nothing is refused.
 - A link is damaged if it has any of those three, and either lacks a spring, or has one that isn't a
   whole number from 60 to 140, or has too long a name. It opens the unnamed factory camera, under a
   notice that stays until a spring is changed.
@@ -180,7 +182,8 @@ The ticket for this chapter left these open:
   It stays in the field as it was typed. It's plain digits and a point or comma, with no sign.
 - A character is a Unicode code point. A longer name gets a message, and the camera keeps the last
   one that fitted. A camera with no name is headed "The report".
-- Changing a spring or the name takes away the link that's shown, until it's copied again.
+- Changing a spring or the name takes away the link that's shown, until it's copied again. So does
+  a refused entry.
 - A link that has lost its `#tester` still scrolls to the chapter, even if it's damaged. If it
   repeats a parameter, the first one counts.
 - Changing a link's camera or its speed adds `changed=yes` to the address. Otherwise a browser

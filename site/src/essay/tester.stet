@@ -9,7 +9,7 @@ import ../model/dial { Speed }
 import ../model/link { query_of, read_link }
 import ../model/shot { Shot }
 import ../model/shutter { Shutter }
-import ../tester/readings { NameField, ReadingField }
+import ../tester/readings { Entry, NameField, ReadingField, entry_for }
 import ../tester/report { Report }
 import ../tester/sharing { CopyLink }
 import ../words
@@ -19,6 +19,11 @@ pub view TesterLesson() {
   var shutter = @link.camera().at(Speed.thousandth.delay)
   var name = @link.camera().name
   var is_warning = @link == :damaged
+
+  var first_entry = entry_for(@shutter.first_tension)
+  var second_entry = entry_for(@shutter.second_tension)
+  var name_entry = Entry { text: @name }
+  live has_refusal = @first_entry.is_refused or @second_entry.is_refused or @name_entry.is_refused
 
   live camera = Camera {
     first_tension: @shutter.first_tension,
@@ -57,12 +62,12 @@ pub view TesterLesson() {
     }
     <div class="bench dark tester" role="group" aria-label="The tester">
       <div class="entries">
-        <ReadingField curtain={:first} tension={edit @shutter.first_tension}/>
-        <ReadingField curtain={:second} tension={edit @shutter.second_tension}/>
-        <NameField name={edit @name}/>
+        <ReadingField curtain={:first} entry={edit @first_entry} tension={edit @shutter.first_tension}/>
+        <ReadingField curtain={:second} entry={edit @second_entry} tension={edit @shutter.second_tension}/>
+        <NameField entry={edit @name_entry} name={edit @name}/>
       </div>
       <Report camera={@camera} chosen={@shutter.delay} on.choose={@shutter.delay = value}/>
-      <CopyLink camera={@camera}/>
+      <CopyLink camera={@camera} has_refusal={@has_refusal}/>
     </div>
     <Bench label="The camera on the tester" shot={@shot} player={@player}>
       <p class="finding" role="status">{words.finding(@shutter)}</p>

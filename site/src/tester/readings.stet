@@ -6,22 +6,26 @@ import ../model/reading {
 }
 import ../model/shutter { Curtain }
 
-pub view ReadingField(curtain: Curtain, edit tension: Tension) {
-  // This stays as it was entered, for as long as the spring does.
-  var entry = reading_text(reading_of(@tension))
-  live entered = parse_reading(@entry).map(reading => tension_for(reading))
+// What's in a field, and whether the last thing that was entered there was refused.
+pub data Entry { text: Text, is_refused: Bool = false }
+
+pub fn entry_for(tension: Tension) -> Entry { Entry { text: reading_text(reading_of(tension)) } }
+
+pub view ReadingField(curtain: Curtain, edit entry: Entry, edit tension: Tension) {
+  live entered = parse_reading(@entry.text).map(reading => tension_for(reading))
 
   // An entry counts only once it's finished. Otherwise 12.04 would set the spring on its way
   // through 12.
   fn enter(text: Str) {
-    @entry = text
+    @entry.text = text
+    @entry.is_refused = @entered is none
     if @entered is some(entered) { @tension = entered }
   }
 
   task follow_slider {
     restart on @tension
 
-    if @entered != @tension { @entry = reading_text(reading_of(@tension)) }
+    if @entered != @tension { @entry = entry_for(@tension) }
   }
 
   <div class="field">
@@ -33,14 +37,14 @@ pub view ReadingField(curtain: Curtain, edit tension: Tension) {
       <input
         inputmode="decimal"
         autocomplete="off"
-        aria-invalid={@entered is none}
+        aria-invalid={@entry.is_refused}
         aria-describedby="refusal-{curtain.name}"
-        value={@entry}
+        value={@entry.text}
         on.change={enter(value)}
       />
     </label>
     <p class="refusal bad" id="refusal-{curtain.name}" role="status">
-      if @entered is none {
+      if @entry.is_refused {
         "Enter {reading_text(shortest_reading)} to {reading_text(longest_reading)} ms, "
         "with up to two decimals."
       }
@@ -48,23 +52,26 @@ pub view ReadingField(curtain: Curtain, edit tension: Tension) {
   </div>
 }
 
-pub view NameField(edit name: Name) {
-  var entry: Text = @name
-  live is_refused = Name.of(@entry) is none
+pub view NameField(edit entry: Entry, edit name: Name) {
+  fn enter() {
+    entered = Name.of(@entry.text)
+    @entry.is_refused = entered is none
+    if entered is some(name) { @name = name }
+  }
 
   <div class="field name">
     <label>
       <span>"Name (optional)"</span>
       <input
         autocomplete="off"
-        aria-invalid={@is_refused}
+        aria-invalid={@entry.is_refused}
         aria-describedby="refusal-name"
-        value={edit @entry}
-        on.input={if Name.of(@entry) is some(name) { @name = name }}
+        value={edit @entry.text}
+        on.input={enter()}
       />
     </label>
     <p class="refusal bad" id="refusal-name" role="status">
-      if @is_refused { "Enter up to {longest_name} characters." }
+      if @entry.is_refused { "Enter up to {longest_name} characters." }
     </p>
   </div>
 }

@@ -70,6 +70,9 @@ test "a name of over 40 characters is refused, so it never gets into a link" {
   expect text_of(tab, "tester", "h3") == "📷".repeat(40) and not tab.is_visible(refusal)
   tab.paste(name_field, "x")
   expect text_of(tab, "tester", "h3") == "📷".repeat(40) and tab.is_visible(refusal)
+  tab.click("Copy link")
+  expect tab.copied() is none
+  tab.press_in(name_field, "backspace")
   expect copy_link(tab) == "/?first=87&second=100&name={"%F0%9F%93%B7".repeat(40)}#tester"
   tab.type(name_field, "")
   expect text_of(tab, "tester", "h3") == "The report" and not tab.is_visible(refusal)
