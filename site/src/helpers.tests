@@ -1,5 +1,5 @@
 // Ways to read a bench back. `lesson` is the id of the section that it's in.
-import test_tabs { BrowserTab, TestColor, css }
+import test_tabs { BoundingBox, BrowserTab, TestColor, css }
 
 pub fn part(lesson: Str, selector: Str) -> Text { css("#{lesson} {selector}") }
 
@@ -35,6 +35,26 @@ pub fn slide_finger(tab: BrowserTab, control: Str, across: F64, right: F64, down
   tab.finger_down(control, x, y)
   tab.finger_move(control, x + right, y + down)
   tab.finger_up()
+}
+
+// How far across a spring's slider this tension is. The thumb's middle stops 9 px from each end.
+fn spring_x(box: BoundingBox, tension: Int) -> F64 {
+  9.0 + (box.width - 18.0) * F64(tension - 60) / 80.0
+}
+
+// These two move one of the tester's springs while the focus may still be in a field.
+pub fn click_spring(tab: BrowserTab, curtain: Str, tension: Int) {
+  spring = slider("tester", "{curtain} spring")
+  box = tab.bounding_box(spring)
+  tab.point_at(spring, spring_x(box, tension), box.height / 2.0)
+  tab.pointer_down()
+  tab.pointer_up()
+}
+
+pub fn drag_spring(tab: BrowserTab, curtain: Str, tension: Int) {
+  spring = slider("tester", "{curtain} spring")
+  box = tab.bounding_box(spring)
+  slide_finger(tab, spring, 0.5, spring_x(box, tension) - box.width / 2.0, 0.0)
 }
 
 // The tester's field for a curtain, which is "First" or "Second".

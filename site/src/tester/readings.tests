@@ -1,5 +1,8 @@
 import test_tabs { BrowserTab, open_tab }
-import ../helpers { enter_reading, reading_field, readings, set_springs, slider, text_of }
+import ../helpers {
+  click_spring, drag_spring, enter_reading, open_phone, reading_field, readings, set_springs,
+  slider, text_of,
+}
 
 with test_tabs
 
@@ -65,4 +68,28 @@ test "a slider rewrites its own field and no other, even when it comes back to t
   expect readings(tab) == ["10.35", "fast"] and tab.is_visible(refusal)
   set_springs(tab, "tester", 140, 60)
   expect readings(tab) == ["7.87", "12.03"]
+}
+
+fn copied_query(tab: BrowserTab) -> Text {
+  tab.tap("Copy link")
+  tab.copied()?.cut('?').1 else panic("no link was copied")
+}
+
+test "a spring's slider wins over a reading that was typed before, and not entered" {
+  set_time_limit(120s)
+  is_touch = each(true, false)
+  tab = if is_touch { open_phone("/", 390) } else { open_tab("/") }
+  tab.type(reading_field("First"), each("10", "13"))
+  if is_touch { drag_spring(tab, "First", 70) } else { click_spring(tab, "First", 70) }
+  expect readings(tab) == ["11.14", "9.32"] and not tab.is_visible(refusal)
+  expect text_of(tab, "tester", ".advice")
+    == "In daylight, use 1/60 or slower. With flash, use 1/60 or slower."
+  expect copied_query(tab) == "first=70&second=100#tester" and springs(tab) == "70% | 100%"
+}
+
+test "the other spring's slider leaves a typed reading to count as usual" {
+  tab = open_phone("/", 390)
+  tab.type(reading_field("First"), "10")
+  drag_spring(tab, "Second", 80)
+  expect copied_query(tab) == "first=87&second=80#tester" and readings(tab) == ["10", "10.42"]
 }
