@@ -1,7 +1,7 @@
 // Drawn sessions on the tester, beside a plain account of what the repairer last did on purpose.
 import random
 import test_tabs { BrowserTab, open_tab }
-import ../helpers { part, reading_field, readings, slider, text_of }
+import ../helpers { click_spring, drag_spring, part, reading_field, readings, slider, text_of }
 
 with test_tabs
 
@@ -24,6 +24,9 @@ data Intent {
   name: Text = "",
   is_name_refused: Bool = false,
 
+  // The field that has been typed in and not yet left, and the spring that it would give.
+  typed: (Int, Int?)? = none,
+
   // These are what's beside the button, and the end of the link under it.
   outcome: Text = "",
   link: Text? = none,
@@ -45,22 +48,46 @@ fn Intent.settle(edit self) {
   @link = none
 }
 
-fn Intent.enter(edit self, tab: BrowserTab, curtain: Int, entry: (Text, Int?)) {
-  tab.type(reading_field(curtains[curtain]), entry.0)
-  tab.press("enter")
-  tension = entry.1 else @springs[curtain].tension
-  @springs[curtain] = Spring { tension, field: entry.0, is_refused: entry.1 is none }
+// A reading that has been typed counts on Enter, or when the focus leaves its field.
+fn Intent.finish_typing(edit self) {
+  (curtain, reading) = @typed.take() else return
+  @springs[curtain].tension = reading else @springs[curtain].tension
+  @springs[curtain].is_refused = reading is none
+  @settle()
 }
 
-fn Intent.slide(edit self, tab: BrowserTab, curtain: Int, to: (Int, Text)) {
+fn Intent.type_reading(edit self, tab: BrowserTab, curtain: Int, entry: (Text, Int?)) {
+  if @typed?.0 != curtain { @finish_typing() }
+  tab.type(reading_field(curtains[curtain]), entry.0)
+  @springs[curtain].field = entry.0
+  @typed = (curtain, entry.1)
+}
+
+fn Intent.enter(edit self, tab: BrowserTab, curtain: Int, entry: (Text, Int?)) {
+  @type_reading(tab, curtain, entry)
+  tab.press("enter")
+  @finish_typing()
+}
+
+type Means = keys | mouse | finger
+
+fn Intent.slide(edit self, tab: BrowserTab, curtain: Int, to: (Int, Text), means: Means) {
   if to.0 == @springs[curtain].tension { return }
-  tab.type(slider("tester", "{curtains[curtain]} spring"), "{to.0}")
+  match means {
+    :keys => tab.type(slider("tester", "{curtains[curtain]} spring"), "{to.0}")
+    :mouse => click_spring(tab, curtains[curtain], to.0)
+    :finger => drag_spring(tab, curtains[curtain], to.0)
+  }
+
+  if @typed?.0 == curtain { @typed = none }
+  if means != :finger { @finish_typing() }
   @springs[curtain] = Spring { tension: to.0, field: to.1 }
 }
 
 // The name is pasted over an empty field, so one that's too long leaves the camera with none.
 fn Intent.rename(edit self, tab: BrowserTab, name: Str) {
   tab.type(name_field, "")
+  @finish_typing()
   (@name, @is_name_refused) = ("", false)
   @settle()
   if name.is_empty() { return }
@@ -71,6 +98,7 @@ fn Intent.rename(edit self, tab: BrowserTab, name: Str) {
 fn Intent.copy_link(edit self, tab: BrowserTab) {
   tab.set_clipboard("?untouched")
   tab.click("Copy link")
+  @finish_typing()
   @link = if @is_refused() { none } else { @wanted_link() }
   @outcome = if @is_refused() { not_copied } else { "Copied." }
   expect tab.copied()?.cut('?').1 == (@link else "untouched")
@@ -89,12 +117,13 @@ test "the camera is the one that was last set on purpose, and a link is only eve
   set_time_limit(240s)
   tab = open_tab("/#tester")
   var rng = random.new(each(1, 2, 3)), intent = Intent {}
-  for _ in 0..60 {
+  for _ in 0..100 {
     curtain = rng.below(2)
-    match rng.below(6) {
-      0 | 1 => intent.enter(tab, curtain, entries[rng.below(entries.size)])
-      2 => intent.slide(tab, curtain, slides[rng.below(slides.size)])
-      3 => intent.rename(tab, names[rng.below(names.size)])
+    match rng.below(12) {
+      0..=1 => intent.enter(tab, curtain, entries[rng.below(entries.size)])
+      2..=4 => intent.type_reading(tab, curtain, entries[rng.below(entries.size)])
+      5..=8 => intent.slide(tab, curtain, slides[rng.below(slides.size)], Means.all[rng.below(3)])
+      9 => intent.rename(tab, names[rng.below(names.size)])
       else => intent.copy_link(tab)
     }
 
