@@ -96,13 +96,11 @@ the frame isn't wholly open, and never rules out a good one.**
 - Proved: any springs and name that are written into a link read back the same.
 - Only tested: that the link is made from the camera on show, the rest of the address, copying it,
   opening it and refusing a damaged one.
-- **A known bug:** a reading that's typed but not entered can undo a later move of that spring's
-  slider. On a touch screen, the link is then for the wrong spring. REVIEWS.md has the steps.
 
 These are proved as well:
 - A reading gives the spring whose travel time is nearest, and the weaker on a tie. A spring's
   reading is its travel time to the nearest hundredth, with halves rounded up. Reading what was
-  typed, and keeping the fields in step with the sliders, is only tested. See the known bug above.
+  typed, and keeping the fields in step with the sliders, is only tested.
 - Matched springs expose every strip equally. If the first is the weaker, no strip gets more than
   the delay, and if the second is, none gets less.
 - The flash's counts are exactly the strips that are lit, those that each curtain is over, and those
@@ -160,8 +158,9 @@ link to the report. **It models one make of shutter, and other makes' readings d
 - A reading is a curtain's travel time, from reaching the bottom strip to reaching the top one. It's
   in milliseconds, with up to two decimals, from 7.87 to 12.03. It sets that spring alone, to the
   whole percent whose travel time is nearest, and to the weaker on a tie. Any other entry leaves the
-  camera as it was, with a message. A spring's slider puts its time in the field, halves rounded up.
-  A comma in a reading counts as the point.
+  camera as it was, with a message. A comma in a reading counts as the point.
+- Moving a spring's slider replaces whatever its field holds, entered or not, with that spring's
+  time, halves rounded up, and clears its refusal. The other fields keep what was typed.
 - The report has a row for each marked speed. It gives the exposures of strips 1, 48 and 96, in
   microseconds and in stops, and whether a flash that the camera times is safe. A speed passes if
   all 96 strips differ from the delay by less than a fifth of it. The strips' columns are headed

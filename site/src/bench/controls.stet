@@ -6,15 +6,15 @@ import ../words { microseconds }
 import ./slider { Slider }
 
 // All three adjustments, for the lessons that go inside the camera.
-pub view Adjustments(edit shutter: Shutter) {
+pub view Adjustments(edit shutter: Shutter, on.slide_first, on.slide_second) {
   <div class="adjustments">
-    <SpringSlider name="First spring" class="first" tension={edit @shutter.first_tension}/>
-    <SpringSlider name="Second spring" class="second" tension={edit @shutter.second_tension}/>
+    <SpringSlider name="First spring" class="first" tension={edit @shutter.first_tension} on.slide={on.slide_first()}/>
+    <SpringSlider name="Second spring" class="second" tension={edit @shutter.second_tension} on.slide={on.slide_second()}/>
     <div class="across"><DelaySlider delay={edit @shutter.delay}/></div>
   </div>
 }
 
-view SpringSlider(name: Str, edit tension: Tension, ...div) {
+view SpringSlider(name: Str, edit tension: Tension, on.slide, ...div) {
   <div ...>
     <Setting
       name={name}
@@ -22,7 +22,10 @@ view SpringSlider(name: Str, edit tension: Tension, ...div) {
       min={weakest_tension}
       max={strongest_tension}
       position={@tension}
-      on.slide={@tension = value}
+      on.slide={
+        @tension = value
+        on.slide()
+      }
     />
   </div>
 }

@@ -62,8 +62,16 @@ pub view TesterLesson() {
     }
     <div class="bench dark tester" role="group" aria-label="The tester">
       <div class="entries">
-        <ReadingField curtain={:first} entry={edit @first_entry} tension={edit @shutter.first_tension}/>
-        <ReadingField curtain={:second} entry={edit @second_entry} tension={edit @shutter.second_tension}/>
+        <ReadingField
+          curtain={:first}
+          entry={edit @first_entry}
+          tension={edit @shutter.first_tension}
+        />
+        <ReadingField
+          curtain={:second}
+          entry={edit @second_entry}
+          tension={edit @shutter.second_tension}
+        />
         <NameField entry={edit @name_entry} name={edit @name}/>
       </div>
       <Report camera={@camera} chosen={@shutter.delay} on.choose={@shutter.delay = value}/>
@@ -71,7 +79,11 @@ pub view TesterLesson() {
     </div>
     <Bench label="The camera on the tester" shot={@shot} player={@player}>
       <p class="finding" role="status">{words.finding(@shutter)}</p>
-      <Adjustments shutter={edit @shutter}/>
+      <Adjustments
+        shutter={edit @shutter}
+        on.slide_first={@first_entry = entry_for(@shutter.first_tension)}
+        on.slide_second={@second_entry = entry_for(@shutter.second_tension)}
+      />
       view footer() {
         <ContactSheet
           title="This camera at every speed"

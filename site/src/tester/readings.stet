@@ -12,20 +12,13 @@ pub data Entry { text: Text, is_refused: Bool = false }
 pub fn entry_for(tension: Tension) -> Entry { Entry { text: reading_text(reading_of(tension)) } }
 
 pub view ReadingField(curtain: Curtain, edit entry: Entry, edit tension: Tension) {
-  live entered = parse_reading(@entry.text).map(reading => tension_for(reading))
-
   // An entry counts only once it's finished. Otherwise 12.04 would set the spring on its way
-  // through 12.
-  fn enter(text: Str) {
-    @entry.text = text
-    @entry.is_refused = @entered is none
-    if @entered is some(entered) { @tension = entered }
-  }
-
-  task follow_slider {
-    restart on @tension
-
-    if @entered != @tension { @entry = entry_for(@tension) }
+  // through 12. A browser reports no change if the text is back to what it was before a slider
+  // replaced it, so Enter and leaving the field are heard as well.
+  fn enter() {
+    entered = parse_reading(@entry.text)
+    @entry.is_refused = entered is none
+    if entered is some(reading) { @tension = tension_for(reading) }
   }
 
   <div class="field">
@@ -39,8 +32,10 @@ pub view ReadingField(curtain: Curtain, edit entry: Entry, edit tension: Tension
         autocomplete="off"
         aria-invalid={@entry.is_refused}
         aria-describedby="refusal-{curtain.name}"
-        value={@entry.text}
-        on.change={enter(value)}
+        value={edit @entry.text}
+        on.change={enter()}
+        on.keydown.enter={enter()}
+        on.blur={enter()}
       />
     </label>
     <p class="refusal bad" id="refusal-{curtain.name}" role="status">

@@ -93,3 +93,12 @@ test "the other spring's slider leaves a typed reading to count as usual" {
   drag_spring(tab, "Second", 80)
   expect copied_query(tab) == "first=87&second=80#tester" and readings(tab) == ["10", "10.42"]
 }
+
+test "a reading counts even if it's what the field held before its slider moved" {
+  tab = open_phone("/", 390)
+  tab.type(reading_field("First"), "10")
+  drag_spring(tab, "First", 70)
+  tab.type(reading_field("First"), "9.32")
+  tab.press(each("enter", "tab"))
+  expect springs(tab) == "100% | 100%"
+}
