@@ -11,7 +11,16 @@ import tempfile
 import threading
 
 
+# A request for one of these paths gets no answer until its event is set.
+held = {}
+
+
 class QuietHandler(http.server.SimpleHTTPRequestHandler):
+    def do_GET(self):
+        if gate := held.get(self.path):
+            gate.wait()
+        super().do_GET()
+
     def log_message(self, *_):
         pass
 
@@ -34,6 +43,11 @@ class Tab:
         assert "result" in reply, reply
         return reply["result"]
 
+    def restart_graphics(self):
+        session, self.session = self.session, {}
+        self.call("Browser.crashGpuProcess")
+        self.session = session
+
     def receive(self):
         while b"\0" not in self.unread:
             more = self.browser.stdout.read1()
@@ -52,14 +66,14 @@ class Tab:
 
 
 @contextlib.contextmanager
-def open_site():
+def open_site(*more_flags):
     files = functools.partial(QuietHandler, directory=os.environ["SITE"])
     server = http.server.ThreadingHTTPServer(("127.0.0.1", 0), files)
     threading.Thread(target=server.serve_forever, daemon=True).start()
 
     chromium = os.environ.get("CHROME_PATH") or shutil.which("chromium") or "google-chrome"
     with tempfile.TemporaryDirectory(ignore_cleanup_errors=True) as profile:
-        flags = ["--headless", "--remote-debugging-pipe", f"--user-data-dir={profile}"]
+        flags = ["--headless", "--remote-debugging-pipe", f"--user-data-dir={profile}", *more_flags]
         if os.geteuid() == 0:
             flags.append("--no-sandbox")  # Chromium won't start as root with its sandbox.
 
