@@ -63,8 +63,13 @@ def become(tab, wanted):
 
 
 def restart_graphics(tab):
-    """Returns once the page has heard of it."""
-    tab.run("lost = new Promise(done => document.addEventListener('contextlost', () => done(), true)); 0")
+    """Returns once every canvas has heard of it."""
+    tab.run("""
+      lost = Promise.all([...document.querySelectorAll('canvas')].map(
+        each => new Promise(done => each.addEventListener('contextlost', () => done()))
+      ));
+      0
+    """)
     tab.restart_graphics()
     tab.run("lost")
 
@@ -80,7 +85,7 @@ def load_again(tab):
     """Loads the page afresh, always with the same mysteries, and doesn't wait for its drawings."""
     tab.call("Network.enable")
     tab.call("Network.setCacheDisabled", cacheDisabled=True)
-    tab.call("Page.addScriptToEvaluateOnNewDocument", source="crypto.getRandomValues = numbers => numbers.fill(7)")
+    tab.call("Page.addScriptToEvaluateOnNewDocument", source="crypto.getRandomValues = numbers => numbers.fill(4e9)")
     tab.call("Page.navigate", url=tab.run("location.origin"))
     tab.wait_for("document.querySelector('#tester')")
 
