@@ -28,7 +28,8 @@ pub fn scroll_to_middle(tab: BrowserTab, control: Str) {
   tab.scroll_by(css("html"), 0.0, tab.bounding_box(control).y - 400.0)
 }
 
-// Lands a finger at this share of the way across a control, moves it by so many pixels, and lifts it.
+// Lands a finger at this share of the way across a control, moves it by so many pixels, and lifts
+// it.
 pub fn slide_finger(tab: BrowserTab, control: Str, across: F64, right: F64, down: F64) {
   box = tab.bounding_box(control)
   (x, y) = (across * box.width, box.height / 2.0)

@@ -8,8 +8,18 @@ import ./slider { Slider }
 // All three adjustments, for the lessons that go inside the camera.
 pub view Adjustments(edit shutter: Shutter, on.slide_first, on.slide_second) {
   <div class="adjustments">
-    <SpringSlider name="First spring" class="first" tension={edit @shutter.first_tension} on.slide={on.slide_first()}/>
-    <SpringSlider name="Second spring" class="second" tension={edit @shutter.second_tension} on.slide={on.slide_second()}/>
+    <SpringSlider
+      name="First spring"
+      class="first"
+      tension={edit @shutter.first_tension}
+      on.slide={on.slide_first()}
+    />
+    <SpringSlider
+      name="Second spring"
+      class="second"
+      tension={edit @shutter.second_tension}
+      on.slide={on.slide_second()}
+    />
     <div class="across"><DelaySlider delay={edit @shutter.delay}/></div>
   </div>
 }
