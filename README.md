@@ -199,6 +199,15 @@ A swipe that scrolls the page changes nothing else, on any bench.
 - A touch that only stops the page from gliding isn't a tap.
 - The upright slider beside a picture is dragged up and down, so a finger on it never scrolls.
 
+## When a picture can't be painted
+
+A picture is black only where the shutter made it so. One that can't be painted is gray, with words.
+
+- It says "Loading…" until all of the drawings have come, and while the browser restarts its graphics.
+- After a restart it comes back by itself, with no need of the network. Nothing else is lost.
+- It asks for a reload if a drawing fails to load, or if the browser hasn't given its canvas back
+  within five seconds. It still comes back if the browser does so later.
+
 ## When one curtain overtakes the other
 
 If the first spring is weak enough beside the second, the second curtain catches up and the slit

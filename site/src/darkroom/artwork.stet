@@ -1,5 +1,5 @@
-// The drawings that photographs are made from. Each is turned into pixels once, since a browser
-// would otherwise draw its SVG afresh for every strip.
+// The drawings that photographs are made from. Each is turned into pixels ahead of time, since a
+// browser would otherwise draw its SVG afresh for every strip.
 import browser
 
 pub data Artwork {
@@ -12,11 +12,20 @@ pub data Artwork {
   layer: OffscreenCanvas,
 }
 
-pub var artwork: Artwork? = none
+type NoContext {}
+
+var loaded: Artwork? = none
 pub var has_failed = false
 
+// A browser that restarts its graphics takes each canvas away, and gives it back blank.
+var canvases_lost = 0
+pub live is_lost = @canvases_lost > 0
+
+// This is there only while all of it can be painted from.
+pub live artwork: Artwork? = if @is_lost { none } else { @loaded }
+
 task start {
-  @artwork = await load_all() catch _ {
+  @loaded = await load_all() catch _ {
     @has_failed = true
     return
   }
@@ -29,7 +38,7 @@ fn load_all() -> Artwork {
     parlor: await load("/parlor.svg"),
     track: await load("/track.svg"),
     wheel: await load("/wheel.svg"),
-    layer: OffscreenCanvas(harbor.width, harbor.height),
+    layer: lasting_canvas(harbor.width, harbor.height, none),
   }
 }
 
@@ -37,7 +46,19 @@ fn load(address: Resource) -> OffscreenCanvas {
   image = document.create_element("img")
   image.src = address
   await image.decode()
-  pixels = OffscreenCanvas(image.natural_width, image.natural_height)
-  pixels.get_context("2d")?.draw_image(image, 0, 0)
-  pixels
+  lasting_canvas(image.natural_width, image.natural_height, image)
+}
+
+// Its image is kept, so it can be drawn again without the network.
+fn lasting_canvas(width: Int, height: Int, image: HTMLImageElement?) -> OffscreenCanvas {
+  canvas = OffscreenCanvas(width, height)
+  pen = canvas.get_context("2d") else fail NoContext {}
+  if image is some(drawing) { pen.draw_image(drawing, 0, 0) }
+  canvas.on_contextlost(_ => @canvases_lost += 1)
+  canvas.on_contextrestored(_ => {
+    if image is some(drawing) { pen.draw_image(drawing, 0, 0) }
+    @canvases_lost -= 1
+  })
+
+  canvas
 }
