@@ -1,4 +1,5 @@
-import test_tabs { css, open_tab }
+import test_tabs { BoundingBox, css, open_tab }
+import ./helpers { button, open_phone, part }
 
 with test_tabs
 
@@ -18,6 +19,24 @@ test "the page fits narrow screens, with every bench open" {
     expect not tab.overflows_horizontally(css("html"))
     expect not tab.overflows_horizontally(css(".bench"))
     expect not tab.overflows_horizontally(css(".sheet button"))
+  }
+}
+
+fn is_inside(inner: BoundingBox, outer: BoundingBox) -> Bool {
+  outer.x <= inner.x
+    and inner.x + inner.width <= outer.x + outer.width
+    and outer.y <= inner.y
+    and inner.y + inner.height <= outer.y + outer.height
+}
+
+test "the examples stay on their bench on a phone that's 320 px wide" {
+  tab = open_phone("/", 320)
+  if each(false, true) { tab.tap("The first curtain") }
+  expect not tab.overflows_horizontally(css("html"))
+  for label in ["As new", "Tired first", "Tired second", "Both tired"] {
+    example = button("springs", label)
+    expect is_inside(tab.bounding_box(example), tab.bounding_box(part("springs", ".bench")))
+    expect not tab.overflows_horizontally(example)
   }
 }
 
