@@ -1,5 +1,5 @@
 import test_tabs { BoundingBox, css, open_tab }
-import ./helpers { button, open_phone, part }
+import ./helpers { button, enter_reading, open_phone, part }
 
 with test_tabs
 
@@ -37,6 +37,29 @@ test "the examples stay on their bench on a phone that's 320 px wide" {
     example = button("springs", label)
     expect is_inside(tab.bounding_box(example), tab.bounding_box(part("springs", ".bench")))
     expect not tab.overflows_horizontally(example)
+  }
+}
+
+test "from 320 px up, every control is whole and on its bench, and the page fits the screen" {
+  set_time_limit(240s)
+  tab = if each(true, false) { open_phone("/", 320) } else { open_tab("/") }
+  if each(false, true) {
+    tab.click("The first curtain")
+    enter_reading(tab, "First", "13")
+    tab.click("Copy link")
+  }
+
+  // The later widths are on each side of a change of layout.
+  for width in [
+    320, 332, 344, 360, 375, 399, 400, 575, 576, 703, 704, 767, 768, 960, 1023, 1024, 1400,
+  ] {
+    tab.resize(width, 800)
+    expect not tab.overflows_horizontally(css("html"))
+    expect not tab.overflows_horizontally(css(".bench :is(button, label, summary, [role=group])"))
+    benches = tab.bounding_boxes(css(".bench"))
+    for control in tab.bounding_boxes(css(".bench :is(button, input, label, summary)")) {
+      expect benches.any(bench => is_inside(control, bench))
+    }
   }
 }
 
