@@ -126,8 +126,14 @@ input[type="range"] { --ring: var(--thumb, #efe7d8); }
 
 .choices {
   display: flex;
+  flex-wrap: wrap;
 
   button { flex: 1 1 auto; padding-inline: 0.2rem; }
+
+  /* A touch screen's larger text would leave one button on a row by itself. */
+  @media (width < 22.5rem) {
+    button { font-size: 0.85rem; }
+  }
 }
 
 .actions {
