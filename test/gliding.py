@@ -16,8 +16,7 @@ def flick(tab):
     for step in range(1, 6):
         touch(tab, "touchMove", (195, 700 - 60 * step), timestamp=start + 0.01 * step)
     touch(tab, "touchEnd", timestamp=start + 0.05)
-    tab.run("window.lifted_at = scrollY")
-    tab.wait_for("scrollY > lifted_at + 100")
+    time.sleep(0.1)
 
 
 def clock_after_touch(tab):
@@ -25,6 +24,25 @@ def clock_after_touch(tab):
     touch(tab, "touchEnd")
     tab.run("new Promise(done => setTimeout(done, 500))")
     return tab.run("document.querySelector('#slit .clock').textContent")
+
+
+def clock_after_stopping_a_glide(tab):
+    """On a busy machine the glide may be over too soon. The browser then sends a click, and this tries again."""
+    for _ in range(5):
+        tab.run("""
+          slider = document.querySelector('#slit .time');
+          slider.value = 10000;
+          slider.dispatchEvent(new Event('input', { bubbles: true }));
+          scrollTo({ top: 0, behavior: 'instant' });
+          was_clicked = false;
+          onclick = () => { was_clicked = true };
+          0
+        """)
+        flick(tab)
+        clock = clock_after_touch(tab)
+        if not tab.run("was_clicked"):
+            return clock
+    raise AssertionError("the page never glided")
 
 
 for control in [".time", ".chart"]:
@@ -38,6 +56,5 @@ for control in [".time", ".chart"]:
             'position: fixed; z-index: 1; inset: 80px 0 auto; height: 40px; margin: 0';
           new Promise(done => setTimeout(done, 500))
         """)
-        flick(tab)
-        assert clock_after_touch(tab) == "10,000\xa0µs", control
+        assert clock_after_stopping_a_glide(tab) == "10,000\xa0µs", control
         assert clock_after_touch(tab) == "8,000\xa0µs", control
