@@ -14,7 +14,7 @@ been tried only in Chromium.
 
     stet run --watch    # serves it at http://127.0.0.1:8080
     stet test           # needs Node 22.15 or later, and Chromium
-    stet test --scripts # also checks the style sheets, and needs Python 3.10
+    stet test --scripts # also checks what a page test can't, and needs Python 3.10
     stet prove
     stet release        # writes site/dist, to be served at the top of a site
 
@@ -97,6 +97,20 @@ the frame isn't wholly open, and never rules out a good one.**
 - Only tested: that the link is made from the camera on show, the rest of the address, copying it,
   opening it and refusing a damaged one.
 
+**The camera on the tester is the one that was last set on purpose, and "Copied." means that the
+link is for it.**
+- Proved: "Copy link" writes nothing to the clipboard when it has been told of a refused entry.
+- Only tested: telling it, and all the rest. 300 drawn steps of typing, sliding and copying are
+  compared with a plain account of what was meant. A finger also swipes over every control of every
+  bench, and has to leave the page as it was if it scrolls. Touch is emulated in those tests.
+
+**A picture is black only where the shutter made it so.**
+- Only tested, with drawings held up or refused, and with the browser's graphics restarted, both
+  accelerated and not.
+
+**From 320 px up, the page fits the screen, and every control is on its bench with its label whole.**
+- Only tested, at 17 widths, with a mouse and with a touch screen.
+
 These are proved as well:
 - A reading gives the spring whose travel time is nearest, and the weaker on a tie. A spring's
   reading is its travel time to the nearest hundredth, with halves rounded up. Reading what was
@@ -130,7 +144,7 @@ slider sets them.
 Two scripts in test/ look at what the style sheets do. One sees that every control shows its focus.
 The other reads the colors that mean something: each curtain's, the verdicts', the chosen row's and
 the dark room's. No test reads the rest. A third opens a link twice in one tab, and has the browser
-refuse to copy.
+refuse to copy. The others restart the graphics, hold up the drawings, and stop a gliding page.
 
 ## The red X
 
@@ -143,12 +157,10 @@ contact sheet, and is never advised for daylight.
   X, the safe speed for flash."
 - The tester advises X for flash in place of 1/60. Advice of 1/125 stays.
 
-**X isn't safe on every camera, and there the page departs from its ticket.** The frame is never
-wholly open at X for 2,378 of the 6,561 pairs of springs, such as a first spring of 89% or less with
-a factory second. The rules above about a safe flash and the tester's advice come first. So for
-those springs the tester still advises 1/60, and the finding ends "This is X, too fast for these
-springs." Either ending judges the speed, and not the moment of a flash that's fired by hand, which
-has its own verdict.
+**X is withheld wherever it isn't safe.** The frame is never wholly open at X for 2,378 of the 6,561
+pairs of springs, such as a first spring of 89% or less with a factory second. For those springs the
+tester advises 1/60, and the finding ends "This is X, too fast for these springs." Either ending
+judges the speed, and not the moment of a flash that's fired by hand, which has its own verdict.
 
 ## On the tester
 

@@ -1,4 +1,4 @@
-"""Opens the built site in Chromium, for what a page test can't see: what the style sheets do."""
+"""Opens the built site in Chromium, for what a page test can't see or bring about."""
 
 import contextlib
 import functools
