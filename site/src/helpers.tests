@@ -120,8 +120,8 @@ pub const sky = (120, 170, 200)
 pub const sea = (35, 89, 116)
 pub const black = (0, 0, 0)
 
-// A picture doesn't show until its artwork has loaded. The browser rounds a shade's opacity to one of
-// 256 levels before it blends, so a color may be one level from the exact answer.
+// A picture doesn't show until its artwork has loaded. The browser rounds a shade's opacity to one
+// of 256 levels before it blends, so a color may be one level from the exact answer.
 pub fn becomes_color(
   tab: BrowserTab,
   canvas: Str,
