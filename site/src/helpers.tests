@@ -43,13 +43,19 @@ fn spring_x(box: BoundingBox, tension: Int) -> F64 {
   9.0 + (box.width - 18.0) * F64(tension - 60) / 80.0
 }
 
-// These two move one of the tester's springs while the focus may still be in a field.
+// These three move one of the tester's springs while the focus may still be in a field.
 pub fn click_spring(tab: BrowserTab, curtain: Str, tension: Int) {
   spring = slider("tester", "{curtain} spring")
   box = tab.bounding_box(spring)
   tab.point_at(spring, spring_x(box, tension), box.height / 2.0)
   tab.pointer_down()
   tab.pointer_up()
+}
+
+pub fn tap_spring(tab: BrowserTab, curtain: Str, tension: Int) {
+  spring = slider("tester", "{curtain} spring")
+  box = tab.bounding_box(spring)
+  slide_finger(tab, spring, spring_x(box, tension) / box.width, 0.0, 0.0)
 }
 
 pub fn drag_spring(tab: BrowserTab, curtain: Str, tension: Int) {

@@ -2,7 +2,7 @@
 import random
 import test_tabs { BrowserTab, css }
 import ../helpers {
-  open_phone, part, reading_field, readings, scroll_to_middle, slide_finger, slider, text_of,
+  open_phone, part, reading_field, readings, scroll_to_middle, slide_finger, slider, tap_spring, text_of,
 }
 
 with test_tabs
@@ -95,6 +95,20 @@ test "a swipe doesn't pause a shot, and the keys work after it" {
 
   tab.press_in(time, "end")
   expect text_of(tab, "tester", ".transport > *") == "Release | 16,000 µs"
+}
+
+test "after a swipe, a slider's keys go on from where it was, and not from the finger" {
+  tab = open_phone("/", 390)
+  spring = slider("tester", "First spring")
+  tap_spring(tab, "First", 120)
+  expect readings(tab) == ["8.51", "9.32"]
+
+  scroll_to_middle(tab, spring)
+  before = top_of_page(tab)
+  slide_finger(tab, spring, 0.5, 0.0, 190.0)
+  expect top_of_page(tab) > before + 100.0 and tab.value(spring) == "120"
+  tab.press_in(spring, "right")
+  expect text_of(tab, "tester", ".spring") == "121% | 100%" and readings(tab) == ["8.47", "9.32"]
 }
 
 // Whatever a bench has that takes a press, including anything that's added later.

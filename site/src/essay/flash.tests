@@ -228,6 +228,14 @@ test "X isn't called safe with springs that never open the whole frame there" {
   expect finding(tab).ends_with("from 12,649 until 12,683 µs. This is X, the safe speed for flash.")
 }
 
+test "X is too fast for the weakest springs, even though they match" {
+  tab = open_tab("/?first=60&second=60")
+  set_springs(tab, "flash", 60, 60)
+  tab.click("Set the dial to X")
+  expect finding(tab)
+    == "Not safe. At 15,491 µs the flash lit 88 of 96 strips. The second curtain had covered 8. With these settings, the whole frame is never open. This is X, too fast for these springs."
+}
+
 test "the delay slider holds still as it passes X, even under the longest finding" {
   set_time_limit(120s)
   tab = open_tab("/")

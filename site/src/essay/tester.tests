@@ -62,6 +62,12 @@ test "a link opens its camera in this chapter, and the others start as they alwa
   }
 }
 
+test "if a link repeats a parameter, the first one counts" {
+  tab = open_tab("/?first=87&first=120&second=100&name=Zorki&name=FED")
+  expect text_of(tab, "tester", "h3") == "Zorki" and not tab.is_visible(warning)
+  expect text_of(tab, "tester", ".spring") == "87% | 100%"
+}
+
 test "a damaged link shows the unnamed factory camera, under a warning" {
   set_time_limit(120s)
   query = each(
@@ -93,6 +99,14 @@ test "the warning stays until a spring is changed, and doesn't come back" {
   expect not tab.is_visible(warning)
   set_springs(tab, "tester", 100, 100)
   expect not tab.is_visible(warning)
+}
+
+test "the warning outlasts naming the camera and copying its link" {
+  tab = open_tab("/?first=87")
+  tab.type("Name (optional)", "Zorki")
+  tab.click("Copy link")
+  expect tab.is_visible(warning) and text_of(tab, "tester", "h3") == "Zorki"
+  expect tab.copied()?.cut('?').1 == "first=100&second=100&name=Zorki#tester"
 }
 
 test "a changed camera outlasts a visit to another chapter, and a reload brings back the link's" {

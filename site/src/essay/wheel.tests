@@ -69,6 +69,14 @@ test "tired springs add to the lean, unless the slit closes" {
   expect finding(tab).ends_with("it has rolled 40 cm, so it leans 25° to the right.")
 }
 
+test "the weakest springs and the fastest wheel give a longer shot and a steeper lean" {
+  tab = open_at(-200)
+  set_springs(tab, "wheel", 60, 60)
+  expect text_of(tab, "wheel", ".clock") == "20,000 µs"
+  expect finding(tab)
+    == "The top of the wheel is recorded 8,271 µs after the bottom. By then it has rolled 46 cm, so it leans 28° to the left."
+}
+
 test "a slower speed blurs the wheel without straightening it" {
   tab = open_at(180)
   expect text_of(tab, "wheel", ".sheet span span")

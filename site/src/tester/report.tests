@@ -72,6 +72,13 @@ test "the worst camera has strips with no light, and a speed that fails but is s
   expect rows[4].ends_with("| Fail | Safe")
 }
 
+test "two equally tired springs pass at every speed, but are too slow for X" {
+  tab = open_tab("/?first=60&second=60")
+  expect conditions(tab)
+    == "The first spring is tired, at 60%. | The second spring is tired, at 60%."
+  expect advice(tab) == "In daylight, use 1/1000 or slower. With flash, use 1/60 or slower."
+}
+
 test "a row that's out by exactly a fifth fails" {
   tab = open_tab("/")
   set_springs(tab, "tester", 100, 107)

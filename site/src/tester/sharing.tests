@@ -6,6 +6,7 @@ import ../helpers {
 with test_tabs
 
 const name_field = "Name (optional)"
+const not_copied = "Not copied. Correct the entry above first."
 
 fn shown(tab: BrowserTab) -> List<Text> { tab.texts(part("tester", ".address")) }
 
@@ -62,6 +63,27 @@ test "a link stops showing as soon as a spring or the name changes" {
   }
 }
 
+test "tabbing through the fields changes neither the camera, its link nor the address" {
+  link = "/?first=87&second=100#tester"
+  tab = open_tab(link)
+  expect copy_link(tab) == link
+  tab.focus(reading_field("First"))
+  for field in [reading_field("First"), reading_field("Second"), name_field] {
+    expect tab.is_focused(field)
+    tab.press("tab")
+  }
+
+  expect readings(tab) == ["9.99", "9.32"] and tab.address() == link
+  expect tab.is_visible("Copied.") and shown(tab) == [tab.copied() else ""]
+}
+
+test "a name that's only spaces doesn't head the report, but is kept in the link" {
+  tab = open_tab("/")
+  tab.type(name_field, "   ")
+  expect text_of(tab, "tester", "h3") == "The report"
+  expect copy_link(tab) == "/?first=100&second=100&name=+++#tester"
+}
+
 test "a name of over 40 characters is refused, so it never gets into a link" {
   set_time_limit(120s)
   refusal = "Enter up to 40 characters."
@@ -79,7 +101,6 @@ test "a name of over 40 characters is refused, so it never gets into a link" {
 }
 
 test "nothing is copied while a reading or the name is refused" {
-  not_copied = "Not copied. Correct the entry above first."
   tab = open_tab("/")
   tab.set_clipboard("her shopping list")
   tab.type(reading_field("First"), "13")
@@ -96,6 +117,22 @@ test "nothing is copied while a reading or the name is refused" {
   tab.click("Copy link")
   expect tab.copied() == "her shopping list" and shown(tab).is_empty()
   expect text_of(tab, "tester", ".sharing .outcome") == not_copied
+}
+
+test "the button goes on saying that it didn't copy until the last refusal has gone" {
+  tab = open_tab("/")
+  enter_reading(tab, "First", "13")
+  enter_reading(tab, "Second", "fast")
+  tab.click("Copy link")
+  expect tab.is_visible(not_copied)
+  enter_reading(tab, "First", "10")
+  expect tab.is_visible(not_copied)
+
+  tab.type(slider("tester", "Second spring"), "80")
+  expect not tab.is_visible(not_copied) and readings(tab) == ["10", "10.42"]
+  expect text_of(tab, "tester", ".advice")
+    == "In daylight, use 1/250 or slower. With flash, use X or slower."
+  expect copy_link(tab) == "/?first=87&second=80#tester"
 }
 
 test "the longest name and its link fit a phone" {
