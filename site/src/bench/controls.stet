@@ -1,41 +1,43 @@
 // The sliders that adjust a shutter.
 import ../model/curtain { Tension, strongest_tension, weakest_tension }
 import ../model/dial { Speed, notch_of, notches, speed_name }
-import ../model/shutter { Delay, Shutter }
+import ../model/shutter { Curtain, Delay, Shutter }
 import ../words { microseconds }
 import ./slider { Slider }
 
 // All three adjustments, for the lessons that go inside the camera.
-pub view Adjustments(edit shutter: Shutter, on.slide_first, on.slide_second) {
+pub view Adjustments(edit shutter: Shutter) {
+  <AdjustmentPanel delay={edit @shutter.delay}>
+    <SpringSlider
+      curtain={:first}
+      tension={@shutter.first_tension}
+      on.slide={@shutter.first_tension = value}
+    />
+    <SpringSlider
+      curtain={:second}
+      tension={@shutter.second_tension}
+      on.slide={@shutter.second_tension = value}
+    />
+  </AdjustmentPanel>
+}
+
+// The children are the two springs' sliders, which go side by side above the delay's.
+pub view AdjustmentPanel(edit delay: Delay, children: view()) {
   <div class="adjustments">
-    <SpringSlider
-      name="First spring"
-      class="first"
-      tension={edit @shutter.first_tension}
-      on.slide={on.slide_first()}
-    />
-    <SpringSlider
-      name="Second spring"
-      class="second"
-      tension={edit @shutter.second_tension}
-      on.slide={on.slide_second()}
-    />
-    <div class="across"><DelaySlider delay={edit @shutter.delay}/></div>
+    children()
+    <div class="across"><DelaySlider delay={edit @delay}/></div>
   </div>
 }
 
-view SpringSlider(name: Str, edit tension: Tension, on.slide, ...div) {
-  <div ...>
+pub view SpringSlider(curtain: Curtain, tension: Tension, on.slide: Tension) {
+  <div class={curtain.name}>
     <Setting
-      name={name}
-      reading="{@tension}%"
+      name="{curtain.title} spring"
+      reading="{tension}%"
       min={weakest_tension}
       max={strongest_tension}
-      position={@tension}
-      on.slide={
-        @tension = value
-        on.slide()
-      }
+      position={tension}
+      on.slide={on.slide(value)}
     />
   </div>
 }

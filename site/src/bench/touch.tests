@@ -2,7 +2,8 @@
 import random
 import test_tabs { BrowserTab, css }
 import ../helpers {
-  open_phone, part, reading_field, readings, scroll_to_middle, slide_finger, slider, tap_spring, text_of,
+  open_phone, part, reading_field, readings, scroll_to_middle, slide_finger, slider, tap_spring,
+  text_of,
 }
 
 with test_tabs

@@ -2,35 +2,26 @@
 import router
 import ../bench/bench { Bench }
 import ../bench/contact_sheet { ContactSheet }
-import ../bench/controls { Adjustments }
+import ../bench/controls { AdjustmentPanel, SpringSlider }
 import ../bench/playback { Position, playback }
-import ../model/camera { Camera }
 import ../model/dial { Speed }
 import ../model/link { query_of, read_link }
 import ../model/shot { Shot }
-import ../model/shutter { Shutter }
-import ../tester/readings { Entry, NameField, ReadingField, entry_for }
+import ../model/shutter { Curtain, Shutter }
+import ../model/worksheet { Worksheet }
+import ../tester/readings { Fields }
 import ../tester/report { Report }
 import ../tester/sharing { CopyLink }
 import ../words
 
 pub view TesterLesson() {
   var link = read_link(query_of(router.url))
-  var shutter = @link.camera().at(Speed.thousandth.delay)
-  var name = @link.camera().name
+  var worksheet = Worksheet(@link.camera())
+  var delay = Speed.thousandth.delay
   var is_warning = @link == :damaged
 
-  var first_entry = entry_for(@shutter.first_tension)
-  var second_entry = entry_for(@shutter.second_tension)
-  var name_entry = Entry { text: @name }
-  live has_refusal = @first_entry.is_refused or @second_entry.is_refused or @name_entry.is_refused
-
-  live camera = Camera {
-    first_tension: @shutter.first_tension,
-    second_tension: @shutter.second_tension,
-    name: @name,
-  }
-
+  live camera = @worksheet.camera
+  live shutter = @camera.at(@delay)
   live shot = Shot { shutter: @shutter, subject: :harbor }
   live player = playback(@shot.ends_at(), Position.finished)
 
@@ -42,7 +33,7 @@ pub view TesterLesson() {
   task stop_warning {
     restart on @shutter.first_tension, @shutter.second_tension
 
-    if @shutter != Shutter { delay: @shutter.delay } { @is_warning = false }
+    if @shutter != Shutter { delay: @delay } { @is_warning = false }
   }
 
   // A browser that's sent to the address that it's already at doesn't load the page again, so the
@@ -50,7 +41,7 @@ pub view TesterLesson() {
   task mark_address {
     run while @link != :absent
       and router.query("changed") is none
-      and (@camera != @link.camera() or @shutter.delay != Speed.thousandth.delay)
+      and (@camera != @link.camera() or @delay != Speed.thousandth.delay)
 
     router.replace(router.with_current_query("?changed=yes#{router.fragment()}"))
   }
@@ -61,35 +52,27 @@ pub view TesterLesson() {
       <p class="alert danger" role="alert">"This link is damaged, so this isn't your camera."</p>
     }
     <div class="bench dark tester" role="group" aria-label="The tester">
-      <div class="entries">
-        <ReadingField
-          curtain={:first}
-          entry={edit @first_entry}
-          tension={edit @shutter.first_tension}
-        />
-        <ReadingField
-          curtain={:second}
-          entry={edit @second_entry}
-          tension={edit @shutter.second_tension}
-        />
-        <NameField entry={edit @name_entry} name={edit @name}/>
-      </div>
-      <Report camera={@camera} chosen={@shutter.delay} on.choose={@shutter.delay = value}/>
-      <CopyLink camera={@camera} has_refusal={@has_refusal}/>
+      <Fields worksheet={edit @worksheet}/>
+      <Report camera={@camera} chosen={@delay} on.choose={@delay = value}/>
+      <CopyLink camera={@camera} has_refusal={@worksheet.has_refusal()}/>
     </div>
     <Bench label="The camera on the tester" shot={@shot} player={@player}>
       <p class="finding" role="status">{words.finding(@shutter)}</p>
-      <Adjustments
-        shutter={edit @shutter}
-        on.slide_first={@first_entry = entry_for(@shutter.first_tension)}
-        on.slide_second={@second_entry = entry_for(@shutter.second_tension)}
-      />
+      <AdjustmentPanel delay={edit @delay}>
+        for curtain in Curtain.all {
+          <SpringSlider
+            curtain={curtain}
+            tension={@camera.tension(curtain)}
+            on.slide={@worksheet.slide(curtain, value)}
+          />
+        }
+      </AdjustmentPanel>
       view footer() {
         <ContactSheet
           title="This camera at every speed"
           shot={@shot}
           caption={frame => words.short_finding(frame.shutter)}
-          on.choose={@shutter.delay = value}
+          on.choose={@delay = value}
         />
       }
     </Bench>

@@ -1,6 +1,6 @@
 // A customer's camera, whatever its dial is set to.
 import ./curtain { Tension, factory_tension }
-import ./shutter { Delay, Shutter }
+import ./shutter { Curtain, Delay, Shutter }
 
 pub const longest_name = 40
 
@@ -18,4 +18,8 @@ pub fn Camera.at(self, delay: Delay) -> Shutter {
   claim result.delay == delay
 
   Shutter { first_tension: @first_tension, second_tension: @second_tension, delay }
+}
+
+pub fn Camera.tension(self, curtain: Curtain) -> edit Tension {
+  if curtain == :first { @first_tension } else { @second_tension }
 }

@@ -8,7 +8,10 @@ pub const longest_delay = 32_000
 
 pub type Delay = Int where shortest_delay <= it <= longest_delay
 
-pub type Curtain = first | second
+pub table Curtain | title: Str {
+  first           | "First"
+  second          | "Second"
+}
 
 pub data Shutter {
   first_tension: Tension = factory_tension,

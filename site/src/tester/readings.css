@@ -1,3 +1,4 @@
+.entries { display: grid; grid-template-columns: repeat(3, minmax(0, 1fr)); gap: 0.3rem 1rem; }
 span { font-size: 0.8rem; white-space: nowrap; }
 .first { color: var(--first); }
 .second { color: var(--second); }
@@ -11,6 +12,7 @@ input { width: 100%; font-variant-numeric: tabular-nums; }
 }
 
 @media (width < 44rem) {
-  .name { grid-column: 1 / -1; }
-  .name .refusal { min-height: 1lh; }
+  .entries { grid-template-columns: repeat(2, minmax(0, 1fr)); }
+  .field:has(.name) { grid-column: 1 / -1; }
+  .field:has(.name) .refusal { min-height: 1lh; }
 }

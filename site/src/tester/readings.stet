@@ -1,72 +1,65 @@
 // The fields that the repairer fills in: each curtain's travel time, and the camera's name.
-import ../model/camera { Name, longest_name }
-import ../model/curtain { Tension }
-import ../model/reading {
-  longest_reading, parse_reading, reading_of, reading_text, shortest_reading, tension_for,
-}
+import ../model/camera { longest_name }
+import ../model/reading { longest_reading, reading_text, shortest_reading }
 import ../model/shutter { Curtain }
+import ../model/worksheet { Entry, Worksheet }
 
-// What's in a field, and whether the last thing that was entered there was refused.
-pub data Entry { text: Text, is_refused: Bool = false }
-
-pub fn entry_for(tension: Tension) -> Entry { Entry { text: reading_text(reading_of(tension)) } }
-
-pub view ReadingField(curtain: Curtain, edit entry: Entry, edit tension: Tension) {
-  // An entry counts only once it's finished. Otherwise 12.04 would set the spring on its way
-  // through 12. A browser reports no change if the text is back to what it was before a slider
-  // replaced it, so Enter and leaving the field are heard as well.
-  fn enter() {
-    entered = parse_reading(@entry.text)
-    @entry.is_refused = entered is none
-    if entered is some(reading) { @tension = tension_for(reading) }
-  }
-
-  <div class="field">
-    <label>
-      <span class={curtain.name}>
-        if curtain == :first { "First curtain" } else { "Second curtain" }
-        ", in ms"
-      </span>
-      <input
-        inputmode="decimal"
-        autocomplete="off"
-        aria-invalid={@entry.is_refused}
-        aria-describedby="refusal-{curtain.name}"
-        value={edit @entry.text}
-        on.change={enter()}
-        on.keydown.enter={enter()}
-        on.blur={enter()}
-      />
-    </label>
-    <p class="refusal bad" id="refusal-{curtain.name}" role="status">
-      if @entry.is_refused {
-        "Enter {reading_text(shortest_reading)} to {reading_text(longest_reading)} ms, "
-        "with up to two decimals."
-      }
-    </p>
+pub view Fields(edit worksheet: Worksheet) {
+  <div class="entries">
+    <ReadingField
+      curtain={:first}
+      entry={edit @worksheet.first}
+      on.enter={@worksheet.enter_reading(:first)}
+    />
+    <ReadingField
+      curtain={:second}
+      entry={edit @worksheet.second}
+      on.enter={@worksheet.enter_reading(:second)}
+    />
+    <Field
+      subject="name"
+      label="Name (optional)"
+      refusal="Enter up to {longest_name} characters."
+      entry={edit @worksheet.name}
+      on.input={@worksheet.enter_name()}
+    />
   </div>
 }
 
-pub view NameField(edit entry: Entry, edit name: Name) {
-  fn enter() {
-    entered = Name.of(@entry.text)
-    @entry.is_refused = entered is none
-    if entered is some(name) { @name = name }
-  }
+const reading_range = "{reading_text(shortest_reading)} to {reading_text(longest_reading)} ms"
 
-  <div class="field name">
+// A reading counts only once it's finished. Otherwise 12.04 would set the spring on its way through
+// 12. A browser reports no change if the text is back to what it was before a slider replaced it,
+//     so
+// Enter and leaving the field are heard as well.
+view ReadingField(curtain: Curtain, edit entry: Entry, on.enter) {
+  <Field
+    subject={curtain.name}
+    label="{curtain.title} curtain, in ms"
+    refusal="Enter {reading_range}, with up to two decimals."
+    entry={edit @entry}
+    inputmode="decimal"
+    on.change={on.enter()}
+    on.keydown.enter={on.enter()}
+    on.blur={on.enter()}
+  />
+}
+
+// `subject` tells the fields apart, for their styles and for the ids of their refusals.
+view Field(subject: Literal, label: Str, refusal: Str, edit entry: Entry, ...input) {
+  <div class="field">
     <label>
-      <span>"Name (optional)"</span>
+      <span class={subject}>{label}</span>
       <input
         autocomplete="off"
         aria-invalid={@entry.is_refused}
-        aria-describedby="refusal-name"
+        aria-describedby="refusal-{subject}"
         value={edit @entry.text}
-        on.input={enter()}
+        ...
       />
     </label>
-    <p class="refusal bad" id="refusal-name" role="status">
-      if @entry.is_refused { "Enter up to {longest_name} characters." }
+    <p class="refusal bad" id="refusal-{subject}" role="status">
+      if @entry.is_refused { {refusal} }
     </p>
   </div>
 }
