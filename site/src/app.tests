@@ -1,5 +1,7 @@
 import test_tabs { BoundingBox, css, open_tab }
-import ./helpers { button, enter_reading, open_phone, part }
+import ./helpers/benches { button, part }
+import ./helpers/phones { open_phone }
+import ./helpers/repairer { enter_reading }
 
 with test_tabs
 

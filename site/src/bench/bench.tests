@@ -2,7 +2,7 @@
 // compare them with each other, and ask the model nothing. They use the flash lesson's bench.
 import random
 import test_tabs { BrowserTab, open_tab }
-import ../helpers { part, plotted, set_springs, slider, text_of }
+import ../helpers/benches { part, plotted, set_springs, slider, text_of }
 import ../model/curtain { Tension, strongest_tension, weakest_tension }
 import ../model/dial { notches }
 

@@ -1,5 +1,6 @@
 import test_tabs { BrowserTab, TestColor, becomes_true, open_tab, wait }
-import ../helpers { black, color, part, set_springs, text_of }
+import ../helpers/benches { part, set_springs, text_of }
+import ../helpers/pictures { black, color }
 
 with test_tabs
 

@@ -1,10 +1,9 @@
 // What a finger does to the controls. It may only be scrolling the page.
 import random
 import test_tabs { BrowserTab, css }
-import ../helpers {
-  open_phone, part, reading_field, readings, scroll_to_middle, slide_finger, slider, tap_spring,
-  text_of,
-}
+import ../helpers/benches { part, slider, text_of }
+import ../helpers/phones { open_phone, scroll_to_middle, slide_finger }
+import ../helpers/repairer { reading_field, readings, tap_spring }
 
 with test_tabs
 

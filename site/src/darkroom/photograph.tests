@@ -1,7 +1,8 @@
 // These read all 96 strips of a picture, and compare them with a plain account of the shutter that
 // shares no code with the model.
 import test_tabs { BrowserTab, TestColor, becomes_true, open_tab, wait }
-import ../helpers { color, part, set_springs, slider, strip_colors, text_of }
+import ../helpers/benches { part, set_springs, slider, text_of }
+import ../helpers/pictures { color, strip_colors }
 
 with test_tabs
 

@@ -1,8 +1,6 @@
 import test_tabs { BrowserTab, TestColor, css, open_tab, wait }
-import ../helpers {
-  becomes_color, button, color, flashes_seen, is_room_lit, part, set_springs, slider, strip_colors,
-  text_of,
-}
+import ../helpers/benches { button, flashes_seen, is_room_lit, part, set_springs, slider, text_of }
+import ../helpers/pictures { becomes_color, color, strip_colors }
 
 with test_tabs
 

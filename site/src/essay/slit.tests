@@ -1,5 +1,6 @@
 import test_tabs { BrowserTab, open_tab, wait }
-import ../helpers { button, color, part, sea, sky, slider, text_of }
+import ../helpers/benches { button, part, slider, text_of }
+import ../helpers/pictures { becomes_color, color, sea, sky }
 
 with test_tabs
 
@@ -88,7 +89,7 @@ test "every arrow key moves by 100 µs, or by one with Shift" {
 test "the picture builds up from the bottom, and comes undone when time runs back" {
   tab = open_tab("/")
   print = part("slit", ".print canvas")
-  expect helpers.becomes_color(tab, print, 5.0, 235.0, sea)
+  expect becomes_color(tab, print, 5.0, 235.0, sea)
   expect color(tab, print, 5.0, 10.0).2 < 50
 
   // Strip 59 was uncovered at 9,600 µs, so it has had a fifth of its light. 1 − 0.8^1.6 is 0.3.

@@ -1,7 +1,6 @@
 import test_tabs { BrowserTab, open_tab, wait }
-import ../helpers {
-  becomes_color, black, button, color, part, plotted, set_springs, sky, slider, text_of,
-}
+import ../helpers/benches { button, part, plotted, set_springs, slider, text_of }
+import ../helpers/pictures { becomes_color, black, color, sky }
 
 with test_tabs
 

@@ -1,7 +1,7 @@
 import test_tabs { BrowserTab, css, open_tab }
-import ../helpers {
-  becomes_color, enter_reading, part, readings, report_rows, set_springs, sky, slider, text_of,
-}
+import ../helpers/benches { part, set_springs, slider, text_of }
+import ../helpers/pictures { becomes_color, sky }
+import ../helpers/repairer { enter_reading, readings, report_rows }
 
 with test_tabs
 

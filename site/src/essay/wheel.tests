@@ -1,5 +1,6 @@
 import test_tabs { BrowserTab, open_tab, wait }
-import ../helpers { becomes_color, color, part, set_springs, sky, slider, text_of }
+import ../helpers/benches { part, set_springs, slider, text_of }
+import ../helpers/pictures { becomes_color, color, sky }
 
 with test_tabs
 

@@ -1,7 +1,8 @@
 // A mystery's pictures have to be the ones that a reader gets by copying its settings to a lesson.
 // The settings are taken from what the page says, and not from the model.
 import test_tabs { BrowserTab, TestColor, becomes_true, css, open_tab }
-import ../helpers { black, color, part, set_springs, slider, strip_colors, text_of }
+import ../helpers/benches { part, set_springs, slider, text_of }
+import ../helpers/pictures { black, color, strip_colors }
 
 with test_tabs
 

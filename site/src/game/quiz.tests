@@ -1,5 +1,6 @@
 import test_tabs { BrowserTab, TestColor, becomes_true, css, open_tab }
-import ../helpers { color, flashes_seen, part, plotted, set_springs, slider, text_of }
+import ../helpers/benches { flashes_seen, part, plotted, set_springs, slider, text_of }
+import ../helpers/pictures { black, color }
 
 with test_tabs
 
@@ -8,7 +9,7 @@ const healthy = css(".healthy canvas")
 
 // Works out the answer as a reader would, from the pixels of the two pictures alone.
 fn deduce(tab: BrowserTab) -> Curtain {
-  expect becomes_true(10s, () => color(tab, healthy, 5.0, 100.0) != helpers.black)
+  expect becomes_true(10s, () => color(tab, healthy, 5.0, 100.0) != black)
   if tab.count(css(".marks")) == 0 {
     is_darker = color(tab, spoiled, 5.0, 5.0).1 < color(tab, healthy, 5.0, 5.0).1
     return if is_darker { :first } else { :second }

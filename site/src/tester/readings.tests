@@ -1,8 +1,7 @@
 import test_tabs { BrowserTab, open_tab }
-import ../helpers {
-  click_spring, drag_spring, enter_reading, open_phone, reading_field, readings, set_springs,
-  slider, text_of,
-}
+import ../helpers/benches { set_springs, slider, text_of }
+import ../helpers/phones { open_phone }
+import ../helpers/repairer { click_spring, drag_spring, enter_reading, reading_field, readings }
 
 with test_tabs
 

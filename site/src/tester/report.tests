@@ -1,5 +1,6 @@
 import test_tabs { BrowserTab, open_tab }
-import ../helpers { button, enter_reading, part, report_rows, set_springs, slider, text_of }
+import ../helpers/benches { button, part, set_springs, slider, text_of }
+import ../helpers/repairer { enter_reading, report_rows }
 
 with test_tabs
 

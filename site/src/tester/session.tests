@@ -1,7 +1,8 @@
 // Drawn sessions on the tester, beside a plain account of what the repairer last did on purpose.
 import random
 import test_tabs { BrowserTab, open_tab }
-import ../helpers { click_spring, drag_spring, part, reading_field, readings, slider, text_of }
+import ../helpers/benches { part, slider, text_of }
+import ../helpers/repairer { click_spring, drag_spring, reading_field, readings }
 
 with test_tabs
 

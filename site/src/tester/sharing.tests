@@ -1,7 +1,6 @@
 import test_tabs { BrowserTab, css, open_tab }
-import ../helpers {
-  enter_reading, part, reading_field, readings, report_rows, set_springs, slider, text_of,
-}
+import ../helpers/benches { part, set_springs, slider, text_of }
+import ../helpers/repairer { enter_reading, reading_field, readings, report_rows }
 
 with test_tabs
 
