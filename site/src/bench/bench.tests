@@ -2,7 +2,7 @@
 // compare them with each other, and ask the model nothing. They use the flash lesson's bench.
 import random
 import test_tabs { BrowserTab, open_tab }
-import ../helpers/benches { part, plotted, set_springs, slider, text_of }
+import ../helpers/benches { finding, part, plotted, set_springs, slider, text_of }
 import ../model/curtain { Tension, strongest_tension, weakest_tension }
 import ../model/dial { notches }
 
@@ -112,7 +112,7 @@ test "the graph and the stopwatch have each curtain where the camera shows it" {
 
 // The number that follows some words in the flash's finding, which leaves out a count of 0.
 fn count_after(tab: BrowserTab, words: Str) -> Int {
-  (_, some(rest)) = text_of(tab, "flash", ".finding").cut_text("{words} ") else return 0
+  (_, some(rest)) = finding(tab, "flash").cut_text("{words} ") else return 0
   rest.replace(".", " ").cut(' ').0.to_int() else panic("no number follows {words}")
 }
 
@@ -151,7 +151,7 @@ test "a flash is safe, in words and in both drawings, just while the graph has e
       expect tab.count(part("flash", ".finding .good")) == Int(is_open)
     }
 
-    finding = text_of(tab, "flash", ".finding")
+    said = finding(tab, "flash")
     is_at_x = trial.notch == 20
     if from < until {
       windows += 1
@@ -164,14 +164,14 @@ test "a flash is safe, in words and in both drawings, just while the graph has e
         < drawn_height(tab, ".second", until + 10)
 
       remark = if is_at_x { " This is X, the safe speed for flash." } else { "" }
-      expect finding.ends_with(
+      expect said.ends_with(
         "open from {from.with_commas()} until {until.with_commas()} µs.{remark}"
       )
       expect tab.attribute(block, "x") == "{from}"
       expect tab.attribute(block, "width") == "{until - from}"
     } else {
       remark = if is_at_x { " This is X, too fast for these springs." } else { "" }
-      expect finding.ends_with("never open.{remark}") and tab.count(block) == 0
+      expect said.ends_with("never open.{remark}") and tab.count(block) == 0
     }
   }
 

@@ -1,9 +1,9 @@
 // What a finger does to the controls. It may only be scrolling the page.
 import random
 import test_tabs { BrowserTab, css }
-import ../helpers/benches { part, slider, text_of }
+import ../helpers/benches { clock, part, settings, slider, springs, text_of }
 import ../helpers/phones { open_phone, scroll_to_middle, slide_finger }
-import ../helpers/repairer { reading_field, readings, tap_spring }
+import ../helpers/repairer { advice, reading_field, readings, tap_spring }
 
 with test_tabs
 
@@ -25,10 +25,9 @@ test "swiping up over the tester's bench scrolls the page, and leaves the Zorki 
     before = top_of_page(tab)
     slide_finger(tab, control, across, 0.0, -190.0)
     expect top_of_page(tab) < before - 100.0
-    expect text_of(tab, "tester", ".setting .figure") == "87% | 100% | 1,000 µs · 1/1000 s"
-    expect text_of(tab, "tester", ".clock") == "16,000 µs"
-    expect text_of(tab, "tester", ".advice")
-      == "In daylight, use 1/125 or slower. With flash, use 1/60 or slower."
+    expect settings(tab, "tester") == "87% | 100% | 1,000 µs · 1/1000 s"
+    expect clock(tab, "tester") == "16,000 µs"
+    expect advice(tab) == "In daylight, use 1/125 or slower. With flash, use 1/60 or slower."
   }
 }
 
@@ -37,25 +36,24 @@ test "a sideways drag moves a spring, and scrubs the graph" {
   spring = slider("tester", "First spring")
   slide_finger(tab, spring, 0.8, -0.41 * tab.bounding_box(spring).width, 0.0)
   expect readings(tab) == ["9.82", "9.32"] and tab.value(spring) == "90"
-  expect text_of(tab, "tester", ".advice")
-    == "In daylight, use 1/250 or slower. With flash, use X or slower."
+  expect advice(tab) == "In daylight, use 1/250 or slower. With flash, use X or slower."
 
   graph = part("tester", ".chart")
   slide_finger(tab, graph, 0.75, -0.5 * tab.bounding_box(graph).width, 0.0)
-  expect text_of(tab, "tester", ".clock") == "4,000 µs"
+  expect clock(tab, "tester") == "4,000 µs"
 }
 
 test "a tap sets a slider or the graph when the finger lifts" {
   tab = open_phone(zorki, 390)
   spring = slider("tester", "First spring")
   tab.tap(spring)
-  expect text_of(tab, "tester", ".spring") == "100% | 100%"
+  expect springs(tab, "tester") == "100% | 100%"
 
   // This one is on the thumb, where a mouse's click would do nothing.
   slide_finger(tab, spring, 0.52, 0.0, 0.0)
-  expect text_of(tab, "tester", ".spring") == "102% | 100%"
+  expect springs(tab, "tester") == "102% | 100%"
   tab.tap(part("tester", ".chart"))
-  expect text_of(tab, "tester", ".clock") == "8,000 µs"
+  expect clock(tab, "tester") == "8,000 µs"
 }
 
 test "a slanting swipe either drags or scrolls, as its start was more sideways or more upright" {
@@ -68,7 +66,7 @@ test "a slanting swipe either drags or scrolls, as its start was more sideways o
       before = top_of_page(tab)
       slide_finger(tab, control, 0.5, -80.0, -up)
       expect (top_of_page(tab) == before) == is_drag
-      expect (text_of(tab, "tester", ".clock") != "16,000 µs") == is_drag
+      expect (clock(tab, "tester") != "16,000 µs") == is_drag
     }
 
     // An exact diagonal may do either, but not both.
@@ -77,7 +75,7 @@ test "a slanting swipe either drags or scrolls, as its start was more sideways o
       scroll_to_middle(tab, control)
       before = top_of_page(tab)
       slide_finger(tab, control, 0.5, right, down)
-      expect (top_of_page(tab) == before) == (text_of(tab, "tester", ".clock") != "16,000 µs")
+      expect (top_of_page(tab) == before) == (clock(tab, "tester") != "16,000 µs")
     }
   }
 }
@@ -108,7 +106,7 @@ test "after a swipe, a slider's keys go on from where it was, and not from the f
   slide_finger(tab, spring, 0.5, 0.0, 190.0)
   expect top_of_page(tab) > before + 100.0 and tab.value(spring) == "120"
   tab.press_in(spring, "right")
-  expect text_of(tab, "tester", ".spring") == "121% | 100%" and readings(tab) == ["8.47", "9.32"]
+  expect springs(tab, "tester") == "121% | 100%" and readings(tab) == ["8.47", "9.32"]
 }
 
 // Whatever a bench has that takes a press, including anything that's added later.

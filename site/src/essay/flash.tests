@@ -1,13 +1,13 @@
 import test_tabs { BrowserTab, TestColor, css, open_tab, wait }
-import ../helpers/benches { button, flashes_seen, is_room_lit, part, set_springs, slider, text_of }
+import ../helpers/benches {
+  button, clock, finding, flashes_seen, is_room_lit, part, set_springs, settings, slider, text_of,
+}
 import ../helpers/pictures { becomes_color, color, strip_colors }
 
 with test_tabs
 
 const print = part("flash", ".print canvas")
 const wallpaper = (160, 190, 160)
-
-fn finding(tab: BrowserTab) -> Text { text_of(tab, "flash", ".finding") }
 
 fn fire_at(tab: BrowserTab, moment: Int) {
   tab.type(slider("flash", "Time"), "{moment}")
@@ -21,13 +21,13 @@ fn is_lit(tab: BrowserTab, strip: Int) -> Bool {
 
 test "a flash in mid-travel lights just the band between the curtains" {
   tab = open_tab("/")
-  expect finding(tab)
+  expect finding(tab, "flash")
     == "The room is dark. Choose your moment, and fire. With these settings, the whole frame is never open."
   expect tab.count(part("flash", ".gloom")) == 1
 
   // At 11,500 µs the first curtain has passed strip 86, and the second has passed strip 34.
   fire_at(tab, 11_500)
-  expect finding(tab).starts_with(
+  expect finding(tab, "flash").starts_with(
     "Not safe. At 11,500 µs the flash lit 52 of 96 strips. The first curtain still hid 9. The second curtain had covered 35."
   )
   expect tab.count(part("flash", ".gloom")) == 0
@@ -43,23 +43,23 @@ test "a flash in mid-travel lights just the band between the curtains" {
 test "each curtain's count is all the strips that it's over, and any overlap is told" {
   tab = open_tab("/")
   fire_at(tab, 10_000)
-  expect finding(tab)
+  expect finding(tab, "flash")
     == "Not safe. At 10,000 µs the flash lit 44 of 96 strips. The first curtain still hid 31. The second curtain had covered 21. With these settings, the whole frame is never open."
 
   set_springs(tab, "flash", 70, 100)
   tab.type(slider("flash", "Delay"), "0")
-  expect finding(tab)
+  expect finding(tab, "flash")
     == "Not safe. At 10,000 µs the flash lit 0 of 96 strips. The first curtain still hid 52. The second curtain had covered 52. They overlapped on 8. With these settings, the whole frame is never open."
 
   fire_at(tab, 14_000)
-  expect finding(tab)
+  expect finding(tab, "flash")
     .contains("still hid 5. The second curtain had covered 96. They overlapped on 5. With")
 }
 
 test "the flash is safe from the first microsecond of the window to the last, and no longer" {
   tab = open_tab("/")
   tab.type(slider("flash", "Delay"), "24")
-  expect finding(tab).ends_with("The whole frame is open from 12,000 until 18,683 µs.")
+  expect finding(tab, "flash").ends_with("The whole frame is open from 12,000 until 18,683 µs.")
   window = part("flash", ".safe-window")
   expect tab.attribute(window, "x") == "12000" and tab.attribute(window, "width") == "6683"
 
@@ -81,29 +81,30 @@ test "firing while the shot plays freezes it at the flash" {
   wait(500ms)
   tab.click("Fire the flash now")
   wait(500ms)
-  clock = text_of(tab, "flash", ".clock")
-  expect clock != "10,000 µs" and finding(tab).starts_with("Not safe. At {clock} ")
+  frozen_at = clock(tab, "flash")
+  expect frozen_at != "10,000 µs" and finding(tab, "flash").starts_with("Not safe. At {frozen_at} ")
 }
 
 test "a safe flash is judged again when the shutter changes, and stays on the timeline" {
   tab = open_tab("/")
   tab.type(slider("flash", "Delay"), "30")
   fire_at(tab, 30_000)
-  expect finding(tab).starts_with("Safe. At 30,000 µs the flash lit 96 of 96 strips. The whole")
+  expect finding(tab, "flash")
+    .starts_with("Safe. At 30,000 µs the flash lit 96 of 96 strips. The whole")
 
   tab.type(slider("flash", "Delay"), "0")
-  expect finding(tab).starts_with("Not safe. At 30,000 µs the flash lit 0 of 96 strips.")
+  expect finding(tab, "flash").starts_with("Not safe. At 30,000 µs the flash lit 0 of 96 strips.")
   expect tab.attribute(slider("flash", "Time"), "max") == "32000"
 }
 
 test "the camera's contact follows the first curtain" {
   tab = open_tab("/")
   tab.click("Let the camera time it")
-  expect finding(tab).starts_with("Not safe. At 12,000 µs the flash lit 56 of 96 strips.")
+  expect finding(tab, "flash").starts_with("Not safe. At 12,000 µs the flash lit 56 of 96 strips.")
 
   tab.type(slider("flash", "First spring"), "64")
-  expect text_of(tab, "flash", ".clock") == "15,000 µs"
-  expect finding(tab).starts_with("Not safe. At 15,000 µs the flash lit 16 of 96 strips.")
+  expect clock(tab, "flash") == "15,000 µs"
+  expect finding(tab, "flash").starts_with("Not safe. At 15,000 µs the flash lit 16 of 96 strips.")
   expect becomes_color(tab, print, 5.0, 1.0, wallpaper)
 }
 
@@ -112,7 +113,7 @@ test "the contact sheet says which speeds are safe, and takes the chosen picture
   expect text_of(tab, "flash", ".sheet button")
     == "1/1000 Not safe | 1/500 Not safe | 1/250 Not safe | 1/125 Not safe | 1/60 Safe | 1/30 Safe"
   tab.click("1/60, Safe")
-  expect finding(tab).starts_with("Safe. At 12,000 µs")
+  expect finding(tab, "flash").starts_with("Safe. At 12,000 µs")
 
   // A first curtain that lands by 10,683 µs is in time for 1/125.
   tab.type(slider("flash", "First spring"), "127")
@@ -123,7 +124,7 @@ test "a flash that's too early is over before the frame is open" {
   tab = open_tab("/")
   tab.type(slider("flash", "Delay"), "24")
   fire_at(tab, 11_900)
-  expect finding(tab).starts_with("Not safe.")
+  expect finding(tab, "flash").starts_with("Not safe.")
   for moment in [12_050, 12_000, 11_901, 11_900, 11_899, 0, 28_000] {
     tab.type(slider("flash", "Time"), "{moment}")
     expect is_room_lit(tab, "flash") == (moment == 11_900)
@@ -135,14 +136,14 @@ test "a played shot waits at the flash, and then goes on" {
   tab = open_tab("/")
   fire_at(tab, 11_901)
   seen = flashes_seen(tab, "flash", 11_000)
-  expect seen.size >= 2 and seen.all(clock => clock == "11,901 µs")
+  expect seen.size >= 2 and seen.all(shown => shown == "11,901 µs")
   expect (tab.value(slider("flash", "Time")).to_int() else 0) > 13_000
 }
 
 test "when the camera times a safe flash, the first curtain is drawn clear of the film" {
   tab = open_tab("/")
   tab.click("1/60, Safe")
-  expect finding(tab).starts_with("Safe. At 12,000 µs") and is_room_lit(tab, "flash")
+  expect finding(tab, "flash").starts_with("Safe. At 12,000 µs") and is_room_lit(tab, "flash")
 
   // The cloth is above its edge, and the top of the film is 14 units down.
   expect tab.attribute(part("flash", ".curtain.first"), "transform") == "translate(0 14.0)"
@@ -153,24 +154,23 @@ const x_notch = "20"
 
 const safe_at_x = "Safe. At 12,000 µs the flash lit 96 of 96 strips. The whole frame is open from 12,000 until 12,683 µs. This is X, the safe speed for flash."
 
-fn settings(tab: BrowserTab) -> Text { text_of(tab, "flash", ".setting .figure") }
-
 test "the finding names X just while the delay is 10,000 µs, however it got there" {
   tab = open_tab("/")
   expect text_of(tab, "flash", ".prose p")
     .ends_with("X between them, painted red, with a delay of 10,000 µs.")
   tab.click("Set the dial to X")
-  expect settings(tab) == "100% | 100% | 10,000 µs · 1/100 s" and finding(tab) == safe_at_x
+  expect settings(tab, "flash") == "100% | 100% | 10,000 µs · 1/100 s"
+    and finding(tab, "flash") == safe_at_x
 
   tab.type(slider("flash", "Delay"), "24")
-  expect finding(tab).ends_with("until 18,683 µs.")
+  expect finding(tab, "flash").ends_with("until 18,683 µs.")
   for notch in ["24", "21", "19"] {
     tab.type(slider("flash", "Delay"), notch)
-    expect not finding(tab).contains("X")
+    expect not finding(tab, "flash").contains("X")
   }
 
   tab.type(slider("flash", "Delay"), x_notch)
-  expect finding(tab) == safe_at_x and tab.count(part("flash", ".sheet button")) == 6
+  expect finding(tab, "flash") == safe_at_x and tab.count(part("flash", ".sheet button")) == 6
 }
 
 test "setting the dial to X changes no spring, and no other bench" {
@@ -179,8 +179,8 @@ test "setting the dial to X changes no spring, and no other bench" {
   at_first = others.map(lesson => tab.texts(css("#{lesson}")))
   set_springs(tab, "flash", 110, 80)
   tab.click("Set the dial to X")
-  expect settings(tab) == "110% | 80% | 10,000 µs · 1/100 s"
-  expect finding(tab)
+  expect settings(tab, "flash") == "110% | 80% | 10,000 µs · 1/100 s"
+  expect finding(tab, "flash")
     == "Safe. At 11,441 µs the flash lit 96 of 96 strips. The whole frame is open from 11,441 until 13,000 µs. This is X, the safe speed for flash."
   expect others.map(lesson => tab.texts(css("#{lesson}"))) == at_first
 }
@@ -211,26 +211,28 @@ test "X is still the safe speed before a flash, and after one that's mistimed by
   tab = open_tab("/")
   tab.type(slider("flash", "Delay"), x_notch)
   ending = "until 12,683 µs. This is X, the safe speed for flash."
-  expect finding(tab).starts_with("The room is dark.") and finding(tab).ends_with(ending)
+  expect finding(tab, "flash").starts_with("The room is dark.")
+    and finding(tab, "flash").ends_with(ending)
   fire_at(tab, 12_683)
-  expect finding(tab).starts_with("Not safe.") and finding(tab).ends_with(ending)
+  expect finding(tab, "flash").starts_with("Not safe.") and finding(tab, "flash").ends_with(ending)
 }
 
 test "X isn't called safe with springs that never open the whole frame there" {
   tab = open_tab("/")
   set_springs(tab, "flash", 89, 100)
   tab.click("Set the dial to X")
-  expect finding(tab)
+  expect finding(tab, "flash")
     == "Not safe. At 12,719 µs the flash lit 95 of 96 strips. The second curtain had covered 1. With these settings, the whole frame is never open. This is X, too fast for these springs."
   set_springs(tab, "flash", 90, 100)
-  expect finding(tab).ends_with("from 12,649 until 12,683 µs. This is X, the safe speed for flash.")
+  expect finding(tab, "flash")
+    .ends_with("from 12,649 until 12,683 µs. This is X, the safe speed for flash.")
 }
 
 test "X is too fast for the weakest springs, even though they match" {
   tab = open_tab("/?first=60&second=60")
   set_springs(tab, "flash", 60, 60)
   tab.click("Set the dial to X")
-  expect finding(tab)
+  expect finding(tab, "flash")
     == "Not safe. At 15,491 µs the flash lit 88 of 96 strips. The second curtain had covered 8. With these settings, the whole frame is never open. This is X, too fast for these springs."
 }
 

@@ -1,10 +1,8 @@
 import test_tabs { BrowserTab, open_tab, wait }
-import ../helpers/benches { button, part, slider, text_of }
+import ../helpers/benches { button, clock, finding, part, slider, text_of }
 import ../helpers/pictures { becomes_color, color, sea, sky }
 
 with test_tabs
-
-fn clock(tab: BrowserTab) -> Text { text_of(tab, "slit", ".clock") }
 
 fn now(tab: BrowserTab) -> Int {
   tab.value(slider("slit", "Time")).to_int() else panic("the slider has no number")
@@ -12,7 +10,7 @@ fn now(tab: BrowserTab) -> Int {
 
 test "the page opens in mid-travel, with each curtain where its spring has brought it" {
   tab = open_tab("/")
-  expect clock(tab) == "10,000 µs"
+  expect clock(tab, "slit") == "10,000 µs"
   expect tab.name_of(part("slit", ".gate")) == "The curtains, with 25 of 96 strips open"
 
   // The edges are 65.1 and 39.9 strips up, at 2.5 units each from 254.
@@ -32,7 +30,7 @@ test "a release plays the whole shot in five seconds, and can be played again" {
     // That's half of 16,000, less the frame or two that it takes to begin.
     expect 8_000 - 2 * 320 <= now(tab) <= 8_000
     wait(2800ms)
-    expect clock(tab) == "16,000 µs"
+    expect clock(tab, "slit") == "16,000 µs"
   }
 }
 
@@ -57,7 +55,7 @@ test "scrubbing takes over from playing" {
   wait(200ms)
   tab.type(slider("slit", "Time"), "4321")
   wait(200ms)
-  expect clock(tab) == "4,321 µs"
+  expect clock(tab, "slit") == "4,321 µs"
   expect tab.attribute(part("slit", ".now"), "d") == "M 4321 0 V 96"
 }
 
@@ -65,13 +63,13 @@ test "the arrow keys step through time, and stop at its ends" {
   tab = open_tab("/")
   time = slider("slit", "Time")
   tab.press_in(time, "right")
-  expect clock(tab) == "10,100 µs"
+  expect clock(tab, "slit") == "10,100 µs"
   tab.type(time, "40")
   tab.press_in(time, "left")
-  expect clock(tab) == "0 µs"
+  expect clock(tab, "slit") == "0 µs"
   tab.type(time, "15990")
   tab.press_in(time, "right")
-  expect clock(tab) == "16,000 µs"
+  expect clock(tab, "slit") == "16,000 µs"
 }
 
 test "every arrow key moves by 100 µs, or by one with Shift" {
@@ -106,13 +104,13 @@ test "a longer delay holds the second curtain back, and a finished shot stays fi
   tab.type(slider("slit", "Time"), "16000")
   tab.type(slider("slit", "Delay"), "30")
   expect text_of(tab, "slit", ".figure") == "32,000 µs · 1/30 s"
-  expect clock(tab) == "44,000 µs" and now(tab) == 44_000
+  expect clock(tab, "slit") == "44,000 µs" and now(tab) == 44_000
   expect text_of(tab, "slit", ".tick") == "0 ms | 8 ms | 16 ms | 24 ms | 32 ms | 40 ms"
 
   tab.type(slider("slit", "Time"), "30000")
   expect tab.name_of(part("slit", ".gate")) == "The curtains, with 96 of 96 strips open"
   tab.type(slider("slit", "Delay"), "0")
-  expect clock(tab) == "16,000 µs"
+  expect clock(tab, "slit") == "16,000 µs"
 }
 
 test "a strip is chosen by its slider or by a click on the picture" {
@@ -151,9 +149,9 @@ test "the graph is dragged to scrub, and lets go when the drag ends or is interr
 
 test "a faster speed on the dial narrows the slit" {
   tab = open_tab("/")
-  expect text_of(tab, "slit", ".finding").ends_with("which is 25 strips wide.")
+  expect finding(tab, "slit").ends_with("which is 25 strips wide.")
   tab.click(button("slit", "1/1000"))
-  expect text_of(tab, "slit", ".finding").ends_with("which is 13 strips wide.")
+  expect finding(tab, "slit").ends_with("which is 13 strips wide.")
   expect text_of(tab, "slit", "[aria-pressed=true]") == "1/1000"
   expect tab.value(slider("slit", "Delay")) == "0"
 }

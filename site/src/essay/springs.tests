@@ -1,12 +1,12 @@
 import test_tabs { BrowserTab, open_tab, wait }
-import ../helpers/benches { button, part, plotted, set_springs, slider, text_of }
+import ../helpers/benches {
+  button, clock, finding, part, plotted, set_springs, slider, springs, text_of,
+}
 import ../helpers/pictures { becomes_color, black, color, sky }
 
 with test_tabs
 
 const print = part("springs", ".print canvas")
-
-fn finding(tab: BrowserTab) -> Text { text_of(tab, "springs", ".finding") }
 
 fn sheet(tab: BrowserTab) -> List<Text> { tab.texts(part("springs", ".sheet button")) }
 
@@ -25,14 +25,14 @@ test "the tired camera is put right by tightening its first spring" {
   tab = open_tab("/")
 
   // At 87% the first curtain takes 12,865 µs, and the second arrives at 13,000.
-  expect finding(tab)
+  expect finding(tab, "springs")
     == "A dark edge: the second curtain is gaining on the first. The top strip gets 135 µs in place of 1,000."
 
   // The sky is dimmed to 1 − 0.865^1.6, which is 0.207.
   expect becomes_color(tab, print, 5.0, 1.25, (25, 35, 41))
 
   tab.type(slider("springs", "First spring"), "100")
-  expect finding(tab) == "An even picture. Every strip gets exactly 1,000 µs."
+  expect finding(tab, "springs") == "An even picture. Every strip gets exactly 1,000 µs."
   expect color(tab, print, 5.0, 1.25) == sky
   expect text_of(tab, "springs", ".choices [aria-pressed=true]") == "As new"
 }
@@ -40,21 +40,21 @@ test "the tired camera is put right by tightening its first spring" {
 test "a tired second spring washes out the top, and two tired springs do no harm" {
   tab = open_tab("/")
   tab.click(button("springs", "Tired second"))
-  expect finding(tab)
+  expect finding(tab, "springs")
     == "A washed-out edge: the second curtain is falling behind. The top strip gets 2,416 µs in place of 1,000."
-  expect text_of(tab, "springs", ".spring") == "100% | 80%"
+  expect springs(tab, "springs") == "100% | 80%"
   expect tab.attribute(part("springs", ".bars"), "viewBox") == "0 0 2416 96"
   expect tab.attribute(part("springs", ".correct"), "d") == "M 1000 0 V 96"
   expect color(tab, print, 5.0, 1.25).0 > color(tab, print, 5.0, 120.0).0 > sky.0
 
   tab.type(slider("springs", "First spring"), "80")
-  expect finding(tab) == "An even picture. Every strip gets exactly 1,000 µs."
+  expect finding(tab, "springs") == "An even picture. Every strip gets exactly 1,000 µs."
 }
 
 test "when the slit closes, the strips above it are black and read zero" {
   tab = open_tab("/")
   tab.type(slider("springs", "First spring"), "64")
-  expect finding(tab).ends_with("That leaves 89 strips with no light at all.")
+  expect finding(tab, "springs").ends_with("That leaves 89 strips with no light at all.")
   expect text_of(tab, "springs", ".reading")
     == "Strip 48 is never uncovered. The second curtain gets there at 9,653 µs and the first at 10,816 µs, so it gets 0 µs."
   expect becomes_color(tab, print, 5.0, 221.25, black)
@@ -97,7 +97,7 @@ test "a strip that gets no light is never uncovered, and has no stopwatch line" 
   tab = open_tab("/")
   span = part("springs", ".span")
   set_springs(tab, "springs", 70, 100)
-  expect finding(tab).ends_with("That leaves 82 strips with no light at all.")
+  expect finding(tab, "springs").ends_with("That leaves 82 strips with no light at all.")
   expect stopwatch(tab, 14)
     == "Strip 14 is uncovered at 6,085 µs and covered at 6,091 µs, so it gets 6 µs."
   expect tab.attribute(span, "d") == "M 6085 82.5 H 6091"
@@ -159,9 +159,10 @@ test "the contact sheet shows the fault only at fast speeds, and sets the dial" 
   )
 
   tab.click("1/30, looks fine")
-  expect finding(tab) == "Nobody would notice. The top strip gets 31,135 µs in place of 32,000."
+  expect finding(tab, "springs")
+    == "Nobody would notice. The top strip gets 31,135 µs in place of 32,000."
   tab.click(button("springs", "Both tired"))
-  expect finding(tab) == "An even picture. Every strip gets exactly 32,000 µs."
+  expect finding(tab, "springs") == "An even picture. Every strip gets exactly 32,000 µs."
   expect sheet(tab).all(caption => caption.ends_with(" even"))
   expect becomes_color(tab, part("springs", "canvas[aria-label='At 1/500']"), 5.0, 1.0, sky)
 }
@@ -186,7 +187,7 @@ test "a spring can be changed while the shot plays, and other benches are left a
   wait(2s)
   tab.type(slider("springs", "Second spring"), "60")
   wait(4s)
-  expect text_of(tab, "springs", ".clock") == "20,000 µs"
-  expect text_of(tab, "slit", ".clock") == "10,000 µs"
-  expect text_of(tab, "slit", ".spring") == "100% | 100%"
+  expect clock(tab, "springs") == "20,000 µs"
+  expect clock(tab, "slit") == "10,000 µs"
+  expect springs(tab, "slit") == "100% | 100%"
 }

@@ -1,7 +1,7 @@
 import test_tabs { BrowserTab, css, open_tab }
-import ../helpers/benches { part, set_springs, slider, text_of }
+import ../helpers/benches { part, set_springs, settings, slider, springs, text_of }
 import ../helpers/pictures { becomes_color, sky }
-import ../helpers/repairer { enter_reading, readings, report_rows }
+import ../helpers/repairer { copy_link, enter_reading, name_field, readings, report_rows }
 
 with test_tabs
 
@@ -9,7 +9,7 @@ test "the tester comes last but for the closing, with factory springs at 1/1000"
   tab = open_tab("/")
   expect tab.texts(css("h2")).reversed()[..3]
     == ["Before you bring it in", "On the tester", "Your turn"]
-  expect text_of(tab, "tester", ".setting .figure") == "100% | 100% | 1,000 µs · 1/1000 s"
+  expect settings(tab, "tester") == "100% | 100% | 1,000 µs · 1/1000 s"
   expect becomes_color(tab, part("tester", ".print canvas"), 5.0, 1.25, sky)
 }
 
@@ -24,7 +24,7 @@ test "the bench and its contact sheet show the camera that was measured" {
   }
 
   tab.click(part("tester", ".sheet button:last-child"))
-  expect text_of(tab, "tester", ".setting .figure") == "87% | 100% | 32,000 µs · 1/30 s"
+  expect settings(tab, "tester") == "87% | 100% | 32,000 µs · 1/30 s"
 }
 
 test "the tester and the other chapters leave each other alone" {
@@ -35,12 +35,10 @@ test "the tester and the other chapters leave each other alone" {
   tab.click(part("tester", ".sheet button:last-child"))
   expect others.map(lesson => tab.texts(css("#{lesson}"))) == at_first
   set_springs(tab, "springs", 70, 70)
-  expect text_of(tab, "tester", ".spring") == "60% | 100%"
+  expect springs(tab, "tester") == "60% | 100%"
 }
 
 const warning = "This link is damaged, so this isn't your camera."
-
-fn settings(tab: BrowserTab) -> Text { text_of(tab, "tester", ".setting .figure") }
 
 fn is_in_view(tab: BrowserTab) -> Bool { 0.0 <= tab.bounding_box(part("tester", "h2")).y < 200.0 }
 
@@ -55,7 +53,8 @@ test "a link opens its camera in this chapter, and the others start as they alwa
 
   tab = open_tab(each("/?first=87&second=100#tester", "/?first=87&second=100&from=mail"))
   expect is_in_view(tab) and not tab.is_visible(warning)
-  expect readings(tab) == ["9.99", "9.32"] and settings(tab) == "87% | 100% | 1,000 µs · 1/1000 s"
+  expect readings(tab) == ["9.99", "9.32"]
+    and settings(tab, "tester") == "87% | 100% | 1,000 µs · 1/1000 s"
   expect report_rows(tab) == report_rows(plain) and text_of(tab, "tester", "h3") == "The report"
   for lesson in others {
     expect tab.texts(css("#{lesson}")) == plain.texts(css("#{lesson}"))
@@ -65,7 +64,7 @@ test "a link opens its camera in this chapter, and the others start as they alwa
 test "if a link repeats a parameter, the first one counts" {
   tab = open_tab("/?first=87&first=120&second=100&name=Zorki&name=FED")
   expect text_of(tab, "tester", "h3") == "Zorki" and not tab.is_visible(warning)
-  expect text_of(tab, "tester", ".spring") == "87% | 100%"
+  expect springs(tab, "tester") == "87% | 100%"
 }
 
 test "a damaged link shows the unnamed factory camera, under a warning" {
@@ -81,7 +80,8 @@ test "a damaged link shows the unnamed factory camera, under a warning" {
   expect is_in_view(tab) and tab.is_visible(warning)
   expect tab.bounding_box(part("tester", ".alert")).y
     < tab.bounding_box(part("tester", ".tester")).y
-  expect readings(tab) == ["9.32", "9.32"] and settings(tab) == "100% | 100% | 1,000 µs · 1/1000 s"
+  expect readings(tab) == ["9.32", "9.32"]
+    and settings(tab, "tester") == "100% | 100% | 1,000 µs · 1/1000 s"
   expect text_of(tab, "tester", "h3") == "The report"
 }
 
@@ -103,10 +103,9 @@ test "the warning stays until a spring is changed, and doesn't come back" {
 
 test "the warning outlasts naming the camera and copying its link" {
   tab = open_tab("/?first=87")
-  tab.type("Name (optional)", "Zorki")
-  tab.click("Copy link")
+  tab.type(name_field, "Zorki")
+  expect copy_link(tab) == "/?first=100&second=100&name=Zorki#tester"
   expect tab.is_visible(warning) and text_of(tab, "tester", "h3") == "Zorki"
-  expect tab.copied()?.cut('?').1 == "first=100&second=100&name=Zorki#tester"
 }
 
 test "a changed camera outlasts a visit to another chapter, and a reload brings back the link's" {
@@ -114,10 +113,9 @@ test "a changed camera outlasts a visit to another chapter, and a reload brings 
   enter_reading(tab, "Second", "10")
   for title in ["Dark edges", "On the tester"] { tab.click(css("nav a", text: title)) }
   tab.back()
-  expect text_of(tab, "tester", ".spring") == "87% | 87%"
+  expect springs(tab, "tester") == "87% | 87%"
   tab.reload()
-  expect text_of(tab, "tester", ".spring") == "87% | 100%"
-    and text_of(tab, "tester", "h3") == "A&B +"
+  expect springs(tab, "tester") == "87% | 100%" and text_of(tab, "tester", "h3") == "A&B +"
 }
 
 test "changing a link's camera leaves the page and the focus where they are" {
@@ -126,6 +124,6 @@ test "changing a link's camera leaves the page and the focus where they are" {
   tab.focus(spring)
   place = tab.bounding_box(spring)
   tab.press("right")
-  expect text_of(tab, "tester", ".spring") == "88% | 100%"
+  expect springs(tab, "tester") == "88% | 100%"
   expect tab.is_focused(spring) and tab.bounding_box(spring) == place
 }

@@ -1,13 +1,11 @@
 import test_tabs { BrowserTab, open_tab, wait }
-import ../helpers/benches { part, set_springs, slider, text_of }
+import ../helpers/benches { clock, finding, part, set_springs, slider, text_of }
 import ../helpers/pictures { becomes_color, color, sky }
 
 with test_tabs
 
 const print = part("wheel", ".print canvas")
 const sheet_settles_in = 200ms
-
-fn finding(tab: BrowserTab) -> Text { text_of(tab, "wheel", ".finding") }
 
 // Nothing else at the track is nearly as dark as the tire.
 fn is_tire(tab: BrowserTab, x: F64, y: F64, canvas: Str = print) -> Bool {
@@ -25,7 +23,7 @@ fn open_at(speed: Int) -> BrowserTab {
 
 test "the wheel leans the way that it rolls" {
   tab = open_at(180)
-  expect finding(tab)
+  expect finding(tab, "wheel")
     == "The top of the wheel is recorded 6,407 µs after the bottom. By then it has rolled 32 cm, so it leans 21° to the right."
 
   // At ten units a millisecond, the top of the tire is 26 units past the hub, and the bottom is 38
@@ -34,7 +32,7 @@ test "the wheel leans the way that it rolls" {
   expect [216.0, 144.0].map(x => is_tire(tab, x, 216.25)) == [false, true]
 
   tab.type(slider("wheel", "Wheel"), "-180")
-  expect finding(tab).ends_with("so it leans 21° to the left.")
+  expect finding(tab, "wheel").ends_with("so it leans 21° to the left.")
   expect [216.0, 144.0].map(x => is_tire(tab, x, 53.75)) == [false, true]
 }
 
@@ -47,7 +45,7 @@ test "the upper spoke has turned forward by the time that it's recorded" {
 
 test "a wheel that stands still comes out round" {
   tab = open_at(0)
-  expect finding(tab).ends_with("It hasn’t moved, so it comes out round.")
+  expect finding(tab, "wheel").ends_with("It hasn’t moved, so it comes out round.")
   expect [(180.0, 53.0), (180.0, 217.0), (98.0, 135.0), (262.0, 135.0)].all(
     ((x, y)) => is_tire(tab, x, y)
   )
@@ -65,16 +63,17 @@ test "inside the camera, the wheel and its ghost are where it is at that moment"
 test "tired springs add to the lean, unless the slit closes" {
   tab = open_at(180)
   tab.type(slider("wheel", "First spring"), "64")
-  expect finding(tab).starts_with("The slit closes before it gets to the top of the wheel.")
+  expect finding(tab, "wheel")
+    .starts_with("The slit closes before it gets to the top of the wheel.")
   tab.type(slider("wheel", "Second spring"), "64")
-  expect finding(tab).ends_with("it has rolled 40 cm, so it leans 25° to the right.")
+  expect finding(tab, "wheel").ends_with("it has rolled 40 cm, so it leans 25° to the right.")
 }
 
 test "the weakest springs and the fastest wheel give a longer shot and a steeper lean" {
   tab = open_at(-200)
   set_springs(tab, "wheel", 60, 60)
-  expect text_of(tab, "wheel", ".clock") == "20,000 µs"
-  expect finding(tab)
+  expect clock(tab, "wheel") == "20,000 µs"
+  expect finding(tab, "wheel")
     == "The top of the wheel is recorded 8,271 µs after the bottom. By then it has rolled 46 cm, so it leans 28° to the left."
 }
 
@@ -83,7 +82,7 @@ test "a slower speed blurs the wheel without straightening it" {
   expect text_of(tab, "wheel", ".sheet span span")
     == "5 cm blur | 10 cm blur | 20 cm blur | 40 cm blur | 80 cm blur | 160 cm blur"
   tab.click("1/30, 160 cm blur")
-  expect finding(tab).ends_with("so it leans 21° to the right.")
+  expect finding(tab, "wheel").ends_with("so it leans 21° to the right.")
   expect not is_tire(tab, 216.0, 53.75) and color(tab, print, 216.0, 53.75) != sky
 }
 

@@ -1,5 +1,5 @@
 import test_tabs { BrowserTab, TestColor, becomes_true, css, open_tab }
-import ../helpers/benches { flashes_seen, part, plotted, set_springs, slider, text_of }
+import ../helpers/benches { finding, flashes_seen, part, plotted, set_springs, slider, text_of }
 import ../helpers/pictures { black, color }
 
 with test_tabs
@@ -130,29 +130,27 @@ test "tiring the good spring to match the bad one isn't called a repair" {
   tab = open_tab("/")
   answer(tab, :first)
   for spring in ["First spring", "Second spring"] { tab.type(slider("mystery", spring), "85") }
-  expect text_of(tab, "mystery", ".finding")
+  expect finding(tab, "mystery")
     == "An even picture. Every strip gets exactly 1,000 µs. But now both springs are off their factory tension."
 }
 
 test "a mended flash camera says why its picture still has bars, and no other camera does" {
   set_time_limit(120s)
   tab = open_tab("/")
-  finding = part("mystery", ".finding")
   for _ in 0..2 {
     answer(tab, :first)
     set_springs(tab, "mystery", 100, 100)
-    expect text_of(tab, "mystery", ".finding")
-      == "Mended. An even picture. Every strip gets exactly 1,000 µs."
+    expect finding(tab, "mystery") == "Mended. An even picture. Every strip gets exactly 1,000 µs."
     tab.click("Next frame")
   }
 
   answer(tab, :first)
-  expect not tab.has_text(finding, "healthy")
+  expect not tab.has_text(part("mystery", ".finding"), "healthy")
   set_springs(tab, "mystery", 100, 100)
-  expect text_of(tab, "mystery", ".finding")
+  expect finding(tab, "mystery")
     == "Mended. At 10,000 µs the flash lit 25 of 96 strips. The first curtain still hid 31. The second curtain had covered 40. Even a healthy camera leaves bars when its flash fires in mid-travel."
   set_springs(tab, "mystery", 85, 85)
-  expect not tab.has_text(finding, "healthy")
+  expect not tab.has_text(part("mystery", ".finding"), "healthy")
 }
 
 test "on the mystery camera too, the second curtain can overtake the first" {
@@ -169,7 +167,7 @@ test "on the mystery camera too, the second curtain can overtake the first" {
   // has gone 41.7.
   expect plotted(tab, "mystery", ".second").last() == (12_141, 96)
   expect text_of(tab, "mystery", ".reading").starts_with("Strip 48 is never uncovered.")
-  expect text_of(tab, "mystery", ".finding")
+  expect finding(tab, "mystery")
     == "At 10,000 µs the flash lit 0 of 96 strips. The first curtain still hid 59. The second curtain had covered 58. They overlapped on 21."
 }
 

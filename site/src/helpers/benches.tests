@@ -11,6 +11,16 @@ pub fn text_of(tab: BrowserTab, lesson: Str, selector: Str) -> Text {
   tab.texts(part(lesson, selector)).join(" | ").replace("\u{a0}", " ")
 }
 
+pub fn finding(tab: BrowserTab, lesson: Str) -> Text { text_of(tab, lesson, ".finding") }
+
+pub fn clock(tab: BrowserTab, lesson: Str) -> Text { text_of(tab, lesson, ".clock") }
+
+// The figures over a bench's sliders.
+pub fn settings(tab: BrowserTab, lesson: Str) -> Text { text_of(tab, lesson, ".setting .figure") }
+
+// The tensions in the drawing of the camera.
+pub fn springs(tab: BrowserTab, lesson: Str) -> Text { text_of(tab, lesson, ".spring") }
+
 pub fn set_springs(tab: BrowserTab, lesson: Str, first: Int, second: Int) {
   tab.type(slider(lesson, "First spring"), "{first}")
   tab.type(slider(lesson, "Second spring"), "{second}")
@@ -28,7 +38,7 @@ pub fn flashes_seen(tab: BrowserTab, lesson: Str, from: Int) -> List<Text> {
   var seen = List<Text>()
   for _ in 0..20 {
     test_tabs.wait(50ms)
-    if is_room_lit(tab, lesson) { seen.push(text_of(tab, lesson, ".clock")) }
+    if is_room_lit(tab, lesson) { seen.push(clock(tab, lesson)) }
   }
 
   seen

@@ -3,6 +3,9 @@ import test_tabs { BoundingBox, BrowserTab }
 import ./benches { part, slider, text_of }
 import ./phones { slide_finger }
 
+pub const name_field = "Name (optional)"
+pub const not_copied = "Not copied. Correct the entry above first."
+
 // The tester's field for a curtain, which is "First" or "Second".
 pub fn reading_field(curtain: Str) -> Text { "{curtain} curtain, in ms" }
 
@@ -41,10 +44,23 @@ pub fn drag_spring(tab: BrowserTab, curtain: Str, tension: Int) {
   slide_finger(tab, spring, 0.5, spring_x(box, tension) - box.width / 2.0, 0.0)
 }
 
+pub fn advice(tab: BrowserTab) -> Text { text_of(tab, "tester", ".advice") }
+
 // The report's rows, from the top down.
 pub fn report_rows(tab: BrowserTab) -> List<Text> {
   List.filled_by(
     tab.count(part("tester", "tbody tr")),
     index => text_of(tab, "tester", "tbody tr:nth-child({index + 1}) > *"),
   )
+}
+
+pub fn shown_links(tab: BrowserTab) -> List<Text> { tab.texts(part("tester", ".address")) }
+
+// Copies the link, sees that the page shows it, and gives what follows its site.
+pub fn copy_link(tab: BrowserTab, by_finger: Bool = false) -> Text {
+  if by_finger { tab.tap("Copy link") } else { tab.click("Copy link") }
+  address = tab.copied() else panic("nothing was copied")
+  expect shown_links(tab) == [address] and tab.is_visible("Copied.")
+  expect address.starts_with("http")
+  "/{(address.cut_text("://").1 else "").cut('/').1 else ""}"
 }

@@ -1,12 +1,10 @@
 import test_tabs { BrowserTab, open_tab }
-import ../helpers/benches { button, part, set_springs, slider, text_of }
-import ../helpers/repairer { enter_reading, report_rows }
+import ../helpers/benches { button, part, set_springs, settings, slider, text_of }
+import ../helpers/repairer { advice, enter_reading, report_rows }
 
 with test_tabs
 
 fn conditions(tab: BrowserTab) -> Text { text_of(tab, "tester", ".condition") }
-
-fn advice(tab: BrowserTab) -> Text { text_of(tab, "tester", ".advice") }
 
 test "a factory camera passes at every speed, and is safe with flash at the slowest two" {
   tab = open_tab("/")
@@ -44,7 +42,7 @@ test "choosing a row sets the bench, and neither its delay nor its moment change
   report = text_of(tab, "tester", ".report")
   expect text_of(tab, "tester", ".report [aria-current=true]") == "1/1000"
   tab.click(button("tester", "1/250"))
-  expect text_of(tab, "tester", ".setting .figure") == "87% | 100% | 4,000 µs · 1/250 s"
+  expect settings(tab, "tester") == "87% | 100% | 4,000 µs · 1/250 s"
   expect text_of(tab, "tester", ".report [aria-current=true]") == "1/250"
   expect text_of(tab, "tester", ".report") == report
 
@@ -52,7 +50,7 @@ test "choosing a row sets the bench, and neither its delay nor its moment change
   tab.point_at(part("tester", "tbody tr:last-child"), 700.0, 15.0)
   tab.pointer_down()
   tab.pointer_up()
-  expect text_of(tab, "tester", ".setting .figure") == "87% | 100% | 32,000 µs · 1/30 s"
+  expect settings(tab, "tester") == "87% | 100% | 32,000 µs · 1/30 s"
 
   tab.type(slider("tester", "Delay"), "1")
   tab.type(slider("tester", "Time"), "5000")
@@ -157,7 +155,7 @@ test "the report fits any screen without scrolling sideways" {
 test "a row can be chosen from the keyboard" {
   tab = open_tab("/")
   tab.press_in(button("tester", "1/60"), each("enter", "space"))
-  expect text_of(tab, "tester", ".setting .figure") == "100% | 100% | 16,000 µs · 1/60 s"
+  expect settings(tab, "tester") == "100% | 100% | 16,000 µs · 1/60 s"
 }
 
 test "on a phone, a row is a card that labels its figures, and any part of it chooses it" {
@@ -167,5 +165,5 @@ test "on a phone, a row is a card that labels its figures, and any part of it ch
   expect report_rows(tab)[2]
     == "1/250 | Bottom 3,807 µs −0.1 | Middle 3,376 µs −0.2 | Top 3,135 µs −0.4 | Daylight Fail | Flash Not safe"
   tab.click(part("tester", "tbody tr:nth-child(3) td:last-child"))
-  expect text_of(tab, "tester", ".setting .figure") == "87% | 100% | 4,000 µs · 1/250 s"
+  expect settings(tab, "tester") == "87% | 100% | 4,000 µs · 1/250 s"
 }

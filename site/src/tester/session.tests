@@ -1,14 +1,14 @@
 // Drawn sessions on the tester, beside a plain account of what the repairer last did on purpose.
 import random
 import test_tabs { BrowserTab, open_tab }
-import ../helpers/benches { part, slider, text_of }
-import ../helpers/repairer { click_spring, drag_spring, reading_field, readings }
+import ../helpers/benches { part, slider, springs, text_of }
+import ../helpers/repairer {
+  click_spring, drag_spring, name_field, not_copied, reading_field, readings,
+}
 
 with test_tabs
 
 const curtains = ["First", "Second"]
-const name_field = "Name (optional)"
-const not_copied = "Not copied. Correct the entry above first."
 
 // These are worked by hand. A refused entry has no spring.
 const entries: List<(Text, Int?)> = [
@@ -106,7 +106,7 @@ fn Intent.copy_link(edit self, tab: BrowserTab) {
 }
 
 fn Intent.compare(self, tab: BrowserTab) {
-  expect text_of(tab, "tester", ".spring") == "{@springs[0].tension}% | {@springs[1].tension}%"
+  expect springs(tab, "tester") == "{@springs[0].tension}% | {@springs[1].tension}%"
   expect readings(tab) == @springs.map(spring => spring.field)
   expect tab.texts(part("tester", ".refusal")).map(refusal => not refusal.is_empty())
     == [@springs[0].is_refused, @springs[1].is_refused, @is_name_refused]

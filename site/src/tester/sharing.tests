@@ -1,22 +1,11 @@
 import test_tabs { BrowserTab, css, open_tab }
-import ../helpers/benches { part, set_springs, slider, text_of }
-import ../helpers/repairer { enter_reading, reading_field, readings, report_rows }
+import ../helpers/benches { part, set_springs, settings, slider, text_of }
+import ../helpers/repairer {
+  advice, copy_link, enter_reading, name_field, not_copied, reading_field, readings, report_rows,
+  shown_links,
+}
 
 with test_tabs
-
-const name_field = "Name (optional)"
-const not_copied = "Not copied. Correct the entry above first."
-
-fn shown(tab: BrowserTab) -> List<Text> { tab.texts(part("tester", ".address")) }
-
-// Copies the link, and gives what follows its site.
-fn copy_link(tab: BrowserTab) -> Text {
-  tab.click("Copy link")
-  address = tab.copied() else panic("nothing was copied")
-  expect shown(tab) == [address] and tab.is_visible("Copied.")
-  expect address.starts_with("http")
-  "/{(address.cut_text("://").1 else "").cut('/').1 else ""}"
-}
 
 test "a copied link opens the same camera and name in a new tab" {
   set_time_limit(120s)
@@ -31,12 +20,12 @@ test "a copied link opens the same camera and name in a new tab" {
   expect text_of(opened, "tester", "h3") == name and opened.value(name_field) == name
   expect opened.count(part("tester", "h3 b")) == 0
   expect readings(opened) == ["9.99", "9.32"] and report_rows(opened) == report_rows(tab)
-  expect text_of(opened, "tester", ".setting .figure") == "87% | 100% | 1,000 µs · 1/1000 s"
+  expect settings(opened, "tester") == "87% | 100% | 1,000 µs · 1/1000 s"
 }
 
 test "a link has the springs and any name, and nothing else of the address that it was made at" {
   tab = open_tab("/?from=mail&first=70&second=100#springs")
-  expect shown(tab).is_empty()
+  expect shown_links(tab).is_empty()
 
   // The reading is entered by the click itself.
   tab.type(reading_field("First"), "10")
@@ -51,14 +40,14 @@ test "a link stops showing as soon as a spring or the name changes" {
   for change in 0..3 {
     _ = copy_link(tab)
     tab.type(slider("tester", "Delay"), "{change + 1}")
-    expect shown(tab).size == 1
+    expect shown_links(tab).size == 1
     match change {
       0 => enter_reading(tab, "First", "10")
       1 => tab.type(slider("tester", "Second spring"), "90")
       else => tab.type(name_field, "Z")
     }
 
-    expect shown(tab).is_empty() and not tab.is_visible("Copied.")
+    expect shown_links(tab).is_empty() and not tab.is_visible("Copied.")
   }
 }
 
@@ -73,7 +62,7 @@ test "tabbing through the fields changes neither the camera, its link nor the ad
   }
 
   expect readings(tab) == ["9.99", "9.32"] and tab.address() == link
-  expect tab.is_visible("Copied.") and shown(tab) == [tab.copied() else ""]
+  expect tab.is_visible("Copied.") and shown_links(tab) == [tab.copied() else ""]
 }
 
 test "a name that's only spaces doesn't head the report, but is kept in the link" {
@@ -104,7 +93,7 @@ test "nothing is copied while a reading or the name is refused" {
   tab.set_clipboard("her shopping list")
   tab.type(reading_field("First"), "13")
   tab.click("Copy link")
-  expect tab.copied() == "her shopping list" and shown(tab).is_empty()
+  expect tab.copied() == "her shopping list" and shown_links(tab).is_empty()
   expect text_of(tab, "tester", ".sharing .outcome") == not_copied
 
   enter_reading(tab, "First", "10")
@@ -114,7 +103,7 @@ test "nothing is copied while a reading or the name is refused" {
   tab.set_clipboard("her shopping list")
   tab.type(name_field, "a".repeat(41))
   tab.click("Copy link")
-  expect tab.copied() == "her shopping list" and shown(tab).is_empty()
+  expect tab.copied() == "her shopping list" and shown_links(tab).is_empty()
   expect text_of(tab, "tester", ".sharing .outcome") == not_copied
 }
 
@@ -129,8 +118,7 @@ test "the button goes on saying that it didn't copy until the last refusal has g
 
   tab.type(slider("tester", "Second spring"), "80")
   expect not tab.is_visible(not_copied) and readings(tab) == ["10", "10.42"]
-  expect text_of(tab, "tester", ".advice")
-    == "In daylight, use 1/250 or slower. With flash, use X or slower."
+  expect advice(tab) == "In daylight, use 1/250 or slower. With flash, use X or slower."
   expect copy_link(tab) == "/?first=87&second=80#tester"
 }
 
