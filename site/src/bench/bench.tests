@@ -2,21 +2,21 @@
 // compare them with each other, and ask the model nothing. They use the flash lesson's bench.
 import random
 import test_tabs { BrowserTab, open_tab }
-import ../helpers/benches { finding, part, plotted, set_springs, slider, text_of }
+import ../helpers/benches { finding, part, plotted, set_delay, set_springs, slider, text_of }
 import ../model/curtain { Tension, strongest_tension, weakest_tension }
 import ../model/dial { notches }
 
 with test_tabs
 
-// Springs, a position of the delay's slider, and the strip to look at.
-data Trial { first: Tension, second: Tension, notch: Int, strip: Strip }
+// A shutter, and the strip to look at.
+data Trial { first: Tension, second: Tension, delay: Int, strip: Strip }
 
 const odd_trials: List<Trial> = [
-  Trial { first: 65, second: 100, notch: 0, strip: 7 },    // A tie.
-  Trial { first: 60, second: 75, notch: 0, strip: 33 },    // The first strip past the crossing.
-  Trial { first: 60, second: 115, notch: 0, strip: 0 },    // The only strip that gets light.
-  Trial { first: 60, second: 140, notch: 0, strip: 0 },    // The second leads all the way.
-  Trial { first: 140, second: 60, notch: 30, strip: 95 },  // The longest timeline.
+  Trial { first: 65, second: 100, delay: 1_000, strip: 7 },    // A tie.
+  Trial { first: 60, second: 75, delay: 1_000, strip: 33 },    // The first strip past the crossing.
+  Trial { first: 60, second: 115, delay: 1_000, strip: 0 },    // The only strip that gets light.
+  Trial { first: 60, second: 140, delay: 1_000, strip: 0 },    // The second leads all the way.
+  Trial { first: 140, second: 60, delay: 32_000, strip: 95 },  // The longest timeline.
 ]
 
 // These are drawn here, and not as a test's parameters, so that they can all share one tab. Each is
@@ -27,11 +27,11 @@ fn trials() -> List<Trial> {
     trial = Trial {
       first: rng.between(weakest_tension, strongest_tension),
       second: rng.between(weakest_tension, strongest_tension),
-      notch: rng.below(notches.size),
+      delay: notches[rng.below(notches.size)],
       strip: rng.below(strip_count),
     }
 
-    drawn.extend([trial, Trial { ..trial, notch: 0 }])
+    drawn.extend([trial, Trial { ..trial, delay: 1_000 }])
   }
 
   drawn
@@ -39,7 +39,7 @@ fn trials() -> List<Trial> {
 
 fn set_up(tab: BrowserTab, trial: Trial) {
   set_springs(tab, "flash", trial.first, trial.second)
-  set_slider(tab, "Delay", trial.notch)
+  set_delay(tab, "flash", trial.delay)
   set_slider(tab, "Strip", trial.strip)
 }
 
@@ -139,7 +139,7 @@ test "a flash is safe, in words and in both drawings, just while the graph has e
   tab = open_tab("/")
   block = part("flash", ".safe-window")
   var windows = 0
-  for trial in trials().filter(trial => trial.notch >= 15) {
+  for trial in trials().filter(trial => trial.delay >= 5_600) {
     set_up(tab, trial)
     from = line(tab, ".first").max() else panic("it has no line")
     until = line(tab, ".second").min() else panic("it has no line")
@@ -152,7 +152,7 @@ test "a flash is safe, in words and in both drawings, just while the graph has e
     }
 
     said = finding(tab, "flash")
-    is_at_x = trial.notch == 20
+    is_at_x = trial.delay == 10_000
     if from < until {
       windows += 1
 

@@ -1,7 +1,7 @@
 // These read all 96 strips of a picture, and compare them with a plain account of the shutter that
 // shares no code with the model.
 import test_tabs { BrowserTab, TestColor, becomes_true, open_tab, wait }
-import ../helpers/benches { part, set_springs, slider, text_of }
+import ../helpers/benches { part, set_delay, set_springs, slider, text_of }
 import ../helpers/pictures { color, strip_colors }
 
 with test_tabs
@@ -24,8 +24,7 @@ fn Camera.open_strips(self, moment: Int) -> List<Bool> {
 
 fn set_up(tab: BrowserTab, lesson: Str, camera: Camera) {
   set_springs(tab, lesson, camera.first, camera.second)
-  notch = 6 * (F64(camera.delay) / 1_000.0).log2().round().to_int_clamped(0, 5)
-  tab.type(slider(lesson, "Delay"), "{notch}")
+  set_delay(tab, lesson, camera.delay)
 }
 
 fn open_loaded() -> BrowserTab {

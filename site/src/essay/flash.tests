@@ -1,6 +1,7 @@
 import test_tabs { BrowserTab, TestColor, css, open_tab, wait }
 import ../helpers/benches {
-  button, clock, finding, flashes_seen, is_room_lit, part, set_springs, settings, slider, text_of,
+  button, clock, finding, flashes_seen, is_room_lit, part, set_delay, set_springs, settings, slider,
+  text_of,
 }
 import ../helpers/pictures { becomes_color, color, strip_colors }
 
@@ -47,7 +48,7 @@ test "each curtain's count is all the strips that it's over, and any overlap is 
     == "Not safe. At 10,000 µs the flash lit 44 of 96 strips. The first curtain still hid 31. The second curtain had covered 21. With these settings, the whole frame is never open."
 
   set_springs(tab, "flash", 70, 100)
-  tab.type(slider("flash", "Delay"), "0")
+  set_delay(tab, "flash", 1_000)
   expect finding(tab, "flash")
     == "Not safe. At 10,000 µs the flash lit 0 of 96 strips. The first curtain still hid 52. The second curtain had covered 52. They overlapped on 8. With these settings, the whole frame is never open."
 
@@ -58,7 +59,7 @@ test "each curtain's count is all the strips that it's over, and any overlap is 
 
 test "the flash is safe from the first microsecond of the window to the last, and no longer" {
   tab = open_tab("/")
-  tab.type(slider("flash", "Delay"), "24")
+  set_delay(tab, "flash", 16_000)
   expect finding(tab, "flash").ends_with("The whole frame is open from 12,000 until 18,683 µs.")
   window = part("flash", ".safe-window")
   expect tab.attribute(window, "x") == "12000" and tab.attribute(window, "width") == "6683"
@@ -87,12 +88,12 @@ test "firing while the shot plays freezes it at the flash" {
 
 test "a safe flash is judged again when the shutter changes, and stays on the timeline" {
   tab = open_tab("/")
-  tab.type(slider("flash", "Delay"), "30")
+  set_delay(tab, "flash", 32_000)
   fire_at(tab, 30_000)
   expect finding(tab, "flash")
     .starts_with("Safe. At 30,000 µs the flash lit 96 of 96 strips. The whole")
 
-  tab.type(slider("flash", "Delay"), "0")
+  set_delay(tab, "flash", 1_000)
   expect finding(tab, "flash").starts_with("Not safe. At 30,000 µs the flash lit 0 of 96 strips.")
   expect tab.attribute(slider("flash", "Time"), "max") == "32000"
 }
@@ -122,7 +123,7 @@ test "the contact sheet says which speeds are safe, and takes the chosen picture
 
 test "a flash that's too early is over before the frame is open" {
   tab = open_tab("/")
-  tab.type(slider("flash", "Delay"), "24")
+  set_delay(tab, "flash", 16_000)
   fire_at(tab, 11_900)
   expect finding(tab, "flash").starts_with("Not safe.")
   for moment in [12_050, 12_000, 11_901, 11_900, 11_899, 0, 28_000] {
@@ -149,9 +150,6 @@ test "when the camera times a safe flash, the first curtain is drawn clear of th
   expect tab.attribute(part("flash", ".curtain.first"), "transform") == "translate(0 14.0)"
 }
 
-// The delay slider's position for 10,000 µs.
-const x_notch = "20"
-
 const safe_at_x = "Safe. At 12,000 µs the flash lit 96 of 96 strips. The whole frame is open from 12,000 until 12,683 µs. This is X, the safe speed for flash."
 
 test "the finding names X just while the delay is 10,000 µs, however it got there" {
@@ -162,14 +160,14 @@ test "the finding names X just while the delay is 10,000 µs, however it got the
   expect settings(tab, "flash") == "100% | 100% | 10,000 µs · 1/100 s"
     and finding(tab, "flash") == safe_at_x
 
-  tab.type(slider("flash", "Delay"), "24")
+  set_delay(tab, "flash", 16_000)
   expect finding(tab, "flash").ends_with("until 18,683 µs.")
-  for notch in ["24", "21", "19"] {
-    tab.type(slider("flash", "Delay"), notch)
+  for delay in [16_000, 11_200, 8_800] {
+    set_delay(tab, "flash", delay)
     expect not finding(tab, "flash").contains("X")
   }
 
-  tab.type(slider("flash", "Delay"), x_notch)
+  set_delay(tab, "flash", 10_000)
   expect finding(tab, "flash") == safe_at_x and tab.count(part("flash", ".sheet button")) == 6
 }
 
@@ -194,7 +192,7 @@ fn picture(tab: BrowserTab) -> List<TestColor> {
 test "the button lights the whole cat, as sliding to X and letting the camera time it does" {
   set_time_limit(120s)
   slid = open_tab("/")
-  slid.type(slider("flash", "Delay"), x_notch)
+  set_delay(slid, "flash", 10_000)
   slid.click("Let the camera time it")
 
   pressed = open_tab("/")
@@ -209,7 +207,7 @@ test "the button lights the whole cat, as sliding to X and letting the camera ti
 
 test "X is still the safe speed before a flash, and after one that's mistimed by hand" {
   tab = open_tab("/")
-  tab.type(slider("flash", "Delay"), x_notch)
+  set_delay(tab, "flash", 10_000)
   ending = "until 12,683 µs. This is X, the safe speed for flash."
   expect finding(tab, "flash").starts_with("The room is dark.")
     and finding(tab, "flash").ends_with(ending)
@@ -244,9 +242,9 @@ test "the delay slider holds still as it passes X, even under the longest findin
   fire_at(tab, 14_000)
   for width in [390, 1024, 1280] {
     tab.resize(width, 800)
-    tab.type(delay, "30")
+    set_delay(tab, "flash", 32_000)
     place = tab.bounding_box(delay)
-    tab.type(delay, x_notch)
+    set_delay(tab, "flash", 10_000)
     expect tab.bounding_box(delay) == place
   }
 }

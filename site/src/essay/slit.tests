@@ -1,5 +1,5 @@
 import test_tabs { BrowserTab, open_tab, wait }
-import ../helpers/benches { button, clock, finding, part, slider, text_of }
+import ../helpers/benches { button, clock, finding, part, set_delay, slider, text_of }
 import ../helpers/pictures { becomes_color, color, sea, sky }
 
 with test_tabs
@@ -102,14 +102,14 @@ test "the picture builds up from the bottom, and comes undone when time runs bac
 test "a longer delay holds the second curtain back, and a finished shot stays finished" {
   tab = open_tab("/")
   tab.type(slider("slit", "Time"), "16000")
-  tab.type(slider("slit", "Delay"), "30")
+  set_delay(tab, "slit", 32_000)
   expect text_of(tab, "slit", ".figure") == "32,000 µs · 1/30 s"
   expect clock(tab, "slit") == "44,000 µs" and now(tab) == 44_000
   expect text_of(tab, "slit", ".tick") == "0 ms | 8 ms | 16 ms | 24 ms | 32 ms | 40 ms"
 
   tab.type(slider("slit", "Time"), "30000")
   expect tab.name_of(part("slit", ".gate")) == "The curtains, with 96 of 96 strips open"
-  tab.type(slider("slit", "Delay"), "0")
+  set_delay(tab, "slit", 1_000)
   expect clock(tab, "slit") == "16,000 µs"
 }
 

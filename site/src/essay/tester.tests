@@ -1,5 +1,5 @@
 import test_tabs { BrowserTab, css, open_tab }
-import ../helpers/benches { part, set_springs, settings, slider, springs, text_of }
+import ../helpers/benches { part, set_delay, set_springs, settings, slider, springs, text_of }
 import ../helpers/pictures { becomes_color, sky }
 import ../helpers/repairer { copy_link, enter_reading, name_field, readings, report_rows }
 
@@ -87,7 +87,7 @@ test "a damaged link shows the unnamed factory camera, under a warning" {
 
 test "the warning stays until a spring is changed, and doesn't come back" {
   tab = open_tab("/?first=87")
-  tab.type(slider("tester", "Delay"), "6")
+  set_delay(tab, "tester", 2_000)
   for entry in ["fast", "9.32"] { enter_reading(tab, "First", entry) }
   expect tab.is_visible(warning)
   if each(true, false) {

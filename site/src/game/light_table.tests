@@ -1,7 +1,7 @@
 // A mystery's pictures have to be the ones that a reader gets by copying its settings to a lesson.
 // The settings are taken from what the page says, and not from the model.
 import test_tabs { BrowserTab, TestColor, becomes_true, css, open_tab }
-import ../helpers/benches { part, set_springs, slider, text_of }
+import ../helpers/benches { part, set_delay, set_springs, slider, text_of }
 import ../helpers/pictures { black, color, strip_colors }
 
 with test_tabs
@@ -17,7 +17,7 @@ fn sample(tab: BrowserTab, canvas: Str) -> List<TestColor> {
 fn retake(tab: BrowserTab, frame: Int, springs: (Int, Int)) -> List<TestColor> {
   lesson = ["springs", "wheel", "flash", "flash"][frame - 1]
   set_springs(tab, lesson, springs.0, springs.1)
-  tab.type(slider(lesson, "Delay"), if lesson == "flash" { "6" } else { "0" })
+  set_delay(tab, lesson, if lesson == "flash" { 2_000 } else { 1_000 })
   speed = text_of(tab, lesson, ".across .figure").words().list()[3]
   expect text_of(tab, "mystery", ".note").ends_with(" at {speed}.")
 

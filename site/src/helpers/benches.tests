@@ -26,6 +26,22 @@ pub fn set_springs(tab: BrowserTab, lesson: Str, first: Int, second: Int) {
   tab.type(slider(lesson, "Second spring"), "{second}")
 }
 
+// The delay at each notch of its slider. They're written out, so that no test takes them from the
+// code that it checks.
+const delays: List<Int> = [
+  1_000, 1_100, 1_250, 1_400, 1_600, 1_800,
+  2_000, 2_200, 2_500, 2_800, 3_200, 3_600,
+  4_000, 4_400, 5_000, 5_600, 6_400, 7_200,
+  8_000, 8_800, 10_000, 11_200, 12_800, 14_400,
+  16_000, 17_600, 20_000, 22_400, 25_600, 28_800,
+  32_000,
+]
+
+pub fn set_delay(tab: BrowserTab, lesson: Str, delay: Int) {
+  notch = delays.find(delay) else panic("the slider doesn't stop at {delay} µs")
+  tab.type(slider(lesson, "Delay"), "{notch}")
+}
+
 // Whether the drawing of the camera has the parlor lit.
 pub fn is_room_lit(tab: BrowserTab, lesson: Str) -> Bool { tab.count(part(lesson, ".gloom")) == 0 }
 

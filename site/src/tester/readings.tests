@@ -1,5 +1,5 @@
 import test_tabs { BrowserTab, open_tab }
-import ../helpers/benches { set_springs, slider, springs, text_of }
+import ../helpers/benches { set_delay, set_springs, slider, springs, text_of }
 import ../helpers/phones { open_phone }
 import ../helpers/repairer {
   advice, click_spring, copy_link, drag_spring, enter_reading, reading_field, readings,
@@ -62,7 +62,7 @@ test "a slider rewrites its own field and no other, even when it comes back to t
   tab = open_tab("/")
   enter_reading(tab, "First", "10.32")
   enter_reading(tab, "Second", "fast")
-  tab.type(slider("tester", "Delay"), "12")
+  set_delay(tab, "tester", 4_000)
   expect readings(tab) == ["10.32", "fast"]
   for tension in ["82", "81"] { tab.type(slider("tester", "First spring"), tension) }
   expect readings(tab) == ["10.35", "fast"] and tab.is_visible(refusal)

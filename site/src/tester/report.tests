@@ -1,5 +1,5 @@
 import test_tabs { BrowserTab, open_tab }
-import ../helpers/benches { button, part, set_springs, settings, slider, text_of }
+import ../helpers/benches { button, part, set_delay, set_springs, settings, slider, text_of }
 import ../helpers/repairer { advice, enter_reading, report_rows }
 
 with test_tabs
@@ -52,7 +52,7 @@ test "choosing a row sets the bench, and neither its delay nor its moment change
   tab.pointer_up()
   expect settings(tab, "tester") == "87% | 100% | 32,000 µs · 1/30 s"
 
-  tab.type(slider("tester", "Delay"), "1")
+  set_delay(tab, "tester", 1_100)
   tab.type(slider("tester", "Time"), "5000")
   expect text_of(tab, "tester", ".report") == report
   expect tab.count(part("tester", ".report [aria-current=true]")) == 0

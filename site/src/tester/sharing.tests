@@ -1,5 +1,5 @@
 import test_tabs { BrowserTab, css, open_tab }
-import ../helpers/benches { part, set_springs, settings, slider, text_of }
+import ../helpers/benches { part, set_delay, set_springs, settings, slider, text_of }
 import ../helpers/repairer {
   advice, copy_link, enter_reading, name_field, not_copied, reading_field, readings, report_rows,
   shown_links,
@@ -13,7 +13,7 @@ test "a copied link opens the same camera and name in a new tab" {
   tab = open_tab("/")
   set_springs(tab, "tester", 87, 100)
   tab.type(name_field, name)
-  tab.type(slider("tester", "Delay"), "12")
+  set_delay(tab, "tester", 4_000)
 
   opened = open_tab(copy_link(tab), browser: "hers")
   expect 0.0 <= opened.bounding_box(part("tester", "h2")).y < 200.0
@@ -37,9 +37,9 @@ test "a link has the springs and any name, and nothing else of the address that 
 test "a link stops showing as soon as a spring or the name changes" {
   set_time_limit(120s)
   tab = open_tab("/")
-  for change in 0..3 {
+  for change, delay in [1_100, 1_250, 1_400] {
     _ = copy_link(tab)
-    tab.type(slider("tester", "Delay"), "{change + 1}")
+    set_delay(tab, "tester", delay)
     expect shown_links(tab).size == 1
     match change {
       0 => enter_reading(tab, "First", "10")
