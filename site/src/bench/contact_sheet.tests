@@ -1,6 +1,6 @@
-import test_tabs { BrowserTab, TestColor, becomes_true, open_tab, wait }
+import test_tabs { BrowserTab, TestColor, wait }
 import ../helpers/benches { part, set_springs, text_of }
-import ../helpers/pictures { black, color }
+import ../helpers/pictures { open_painted }
 
 with test_tabs
 
@@ -25,8 +25,7 @@ fn frames(tab: BrowserTab, lesson: Str) -> List<Seen> {
 test "a frame's picture and its caption are always of the same shot" {
   set_time_limit(120s)
   lesson = each("springs", "flash", "wheel")
-  tab = open_tab("/")
-  expect becomes_true(10s, () => color(tab, part("slit", ".print canvas"), 5.0, 235.0) != black)
+  tab = open_painted()
   set_springs(tab, lesson, 130, 100)
   wait(1s)
   tight = frames(tab, lesson)

@@ -1,8 +1,8 @@
 // These read all 96 strips of a picture, and compare them with a plain account of the shutter that
 // shares no code with the model.
-import test_tabs { BrowserTab, TestColor, becomes_true, open_tab, wait }
+import test_tabs { BrowserTab, TestColor, wait }
 import ../helpers/benches { part, set_delay, set_springs, slider, text_of }
-import ../helpers/pictures { color, strip_colors }
+import ../helpers/pictures { open_painted, strip_colors }
 
 with test_tabs
 
@@ -27,12 +27,6 @@ fn set_up(tab: BrowserTab, lesson: Str, camera: Camera) {
   set_delay(tab, lesson, camera.delay)
 }
 
-fn open_loaded() -> BrowserTab {
-  tab = open_tab("/")
-  expect becomes_true(10s, () => color(tab, part("slit", ".print canvas"), 5.0, 235.0).2 > 0)
-  tab
-}
-
 // Takes the two sides of a picture in turn.
 fn margin(strip: Int) -> F64 {
   if strip % 2 == 0 { 5.0 } else { 355.0 }
@@ -46,7 +40,7 @@ fn lit_strips(tab: BrowserTab, canvas: Str) -> List<Bool> {
 
 test "a flash picture is lit on just the strips that were open, and is safe if that's all of them" {
   set_time_limit(120s)
-  tab = open_loaded()
+  tab = open_painted()
   healthy = Camera { first: 100, second: 100, delay: 16_000 }
   for (camera, fired, verdict) in [
     (healthy, 11_999, "Not safe."),
@@ -71,7 +65,7 @@ test "a flash picture is lit on just the strips that were open, and is safe if t
 
 test "a frame on the contact sheet is captioned safe just when it has no dark strip" {
   set_time_limit(120s)
-  tab = open_loaded()
+  tab = open_painted()
   set_springs(tab, "flash", 127, 100)
   wait(1s)
   for index, mark in ["1/1000", "1/500", "1/250", "1/125", "1/60", "1/30"] {
@@ -97,7 +91,7 @@ fn is_developed(found: TestColor, scene: TestColor, light: F64) -> Bool {
 
 test "in daylight, every strip is as dark or as pale as its own time makes it" {
   set_time_limit(120s)
-  tab = open_loaded()
+  tab = open_painted()
   print = part("springs", ".print canvas")
   set_springs(tab, "springs", 100, 100)
   scene = strip_colors(tab, print, margin)
@@ -120,7 +114,7 @@ test "in daylight, every strip is as dark or as pale as its own time makes it" {
 
 test "a frame that's captioned safe has no dark strip while a slider is still moving" {
   set_time_limit(120s)
-  tab = open_loaded()
+  tab = open_painted()
   set_springs(tab, "flash", 60, 100)
   wait(1s)
   for first in 70..=130 by 10 {

@@ -1,6 +1,6 @@
-import test_tabs { BrowserTab, open_tab, wait }
+import test_tabs { BrowserTab, wait }
 import ../helpers/benches { clock, finding, part, set_springs, slider, text_of }
-import ../helpers/pictures { becomes_color, color, sky }
+import ../helpers/pictures { color, open_painted, sky }
 
 with test_tabs
 
@@ -14,9 +14,9 @@ fn is_tire(tab: BrowserTab, x: F64, y: F64, canvas: Str = print) -> Bool {
 }
 
 fn open_at(speed: Int) -> BrowserTab {
-  tab = open_tab("/")
+  tab = open_painted()
   tab.type(slider("wheel", "Wheel"), "{speed}")
-  expect becomes_color(tab, print, 5.0, 5.0, sky)
+  expect color(tab, print, 5.0, 5.0) == sky
   wait(sheet_settles_in)
   tab
 }

@@ -1,8 +1,8 @@
 // A mystery's pictures have to be the ones that a reader gets by copying its settings to a lesson.
 // The settings are taken from what the page says, and not from the model.
-import test_tabs { BrowserTab, TestColor, becomes_true, css, open_tab }
+import test_tabs { BrowserTab, TestColor, css }
 import ../helpers/benches { part, set_delay, set_springs, slider, text_of }
-import ../helpers/pictures { black, color, strip_colors }
+import ../helpers/pictures { open_painted, strip_colors }
 
 with test_tabs
 
@@ -41,8 +41,7 @@ fn springs_told(tab: BrowserTab) -> (Int, Int) {
 
 test "every kind of mystery has the pictures that a lesson takes at its settings" {
   set_time_limit(300s)
-  tab = open_tab("/")
-  expect becomes_true(10s, () => color(tab, css(".healthy canvas"), 5.0, 100.0) != black)
+  tab = open_painted()
 
   // Two daylight scenes with either spring tired, and the parlor with any of four faults.
   var kinds = Set<(Int, Bool, Bool)>(), rolls = 0

@@ -1,6 +1,6 @@
-import test_tabs { BrowserTab, TestColor, becomes_true, css, open_tab }
+import test_tabs { BrowserTab, TestColor, css, open_tab }
 import ../helpers/benches { finding, flashes_seen, part, plotted, set_springs, slider, text_of }
-import ../helpers/pictures { black, color }
+import ../helpers/pictures { color, wait_for_pictures }
 
 with test_tabs
 
@@ -9,7 +9,7 @@ const healthy = css(".healthy canvas")
 
 // Works out the answer as a reader would, from the pixels of the two pictures alone.
 fn deduce(tab: BrowserTab) -> Curtain {
-  expect becomes_true(10s, () => color(tab, healthy, 5.0, 100.0) != black)
+  wait_for_pictures(tab)
   if tab.count(css(".marks")) == 0 {
     is_darker = color(tab, spoiled, 5.0, 5.0).1 < color(tab, healthy, 5.0, 5.0).1
     return if is_darker { :first } else { :second }
@@ -21,6 +21,14 @@ fn deduce(tab: BrowserTab) -> Curtain {
 }
 
 fn answer(tab: BrowserTab, curtain: Curtain) { tab.click("The {curtain.name} curtain") }
+
+// Guesses any frame that's in the way. The third is the first to be taken by flash.
+fn wind_on_to(tab: BrowserTab, frame: Int) {
+  while not tab.is_visible("Frame {frame} of 4") {
+    if tab.is_enabled("The first curtain") { answer(tab, :first) }
+    tab.click("Next frame")
+  }
+}
 
 fn other(curtain: Curtain) -> Curtain {
   if curtain == :first { :second } else { :first }
@@ -84,11 +92,7 @@ test "the focus follows the game for someone on a keyboard" {
 
 test "a flash frame has marks at the edges of the healthy band, and a hint of its own" {
   tab = open_tab("/")
-  for _ in 0..2 {
-    tab.click("The first curtain")
-    tab.click("Next frame")
-  }
-
+  wind_on_to(tab, 3)
   picture = tab.bounding_box(spoiled)
   marks = tab.bounding_box(css(".spoiled .marks"))
   expect ((marks.y - picture.y) / picture.height * 96.0).round() == 31.0
@@ -137,13 +141,14 @@ test "tiring the good spring to match the bad one isn't called a repair" {
 test "a mended flash camera says why its picture still has bars, and no other camera does" {
   set_time_limit(120s)
   tab = open_tab("/")
-  for _ in 0..2 {
+  for frame in 1..=2 {
+    wind_on_to(tab, frame)
     answer(tab, :first)
     set_springs(tab, "mystery", 100, 100)
     expect finding(tab, "mystery") == "Mended. An even picture. Every strip gets exactly 1,000 µs."
-    tab.click("Next frame")
   }
 
+  wind_on_to(tab, 3)
   answer(tab, :first)
   expect not tab.has_text(part("mystery", ".finding"), "healthy")
   set_springs(tab, "mystery", 100, 100)
@@ -155,11 +160,7 @@ test "a mended flash camera says why its picture still has bars, and no other ca
 
 test "on the mystery camera too, the second curtain can overtake the first" {
   tab = open_tab("/")
-  for _ in 0..2 {
-    answer(tab, :first)
-    tab.click("Next frame")
-  }
-
+  wind_on_to(tab, 3)
   answer(tab, :first)
   set_springs(tab, "mystery", 60, 140)
 
@@ -174,11 +175,7 @@ test "on the mystery camera too, the second curtain can overtake the first" {
 test "the mystery camera's flash is seen when its shot is played" {
   set_time_limit(120s)
   tab = open_tab("/")
-  for _ in 0..2 {
-    answer(tab, :first)
-    tab.click("Next frame")
-  }
-
+  wind_on_to(tab, 3)
   answer(tab, :first)
   seen = flashes_seen(tab, "mystery", 9_001)
   expect seen.size >= 2 and seen.all(clock => clock == "10,000 µs")

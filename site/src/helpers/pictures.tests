@@ -1,5 +1,5 @@
-// Ways to read a picture's pixels.
-import test_tabs { BrowserTab, TestColor }
+// Ways to wait for the pictures, and to read their pixels.
+import test_tabs { BrowserTab, TestColor, becomes_true, css, open_tab }
 
 // These are the colors in harbor.svg, and of film that got no light.
 pub const sky = (120, 170, 200)
@@ -13,8 +13,24 @@ pub fn color(tab: BrowserTab, canvas: Str, x: F64, y: F64) -> (Int, Int, Int) {
   (found.r, found.g, found.b)
 }
 
-// A picture doesn't show until its artwork has loaded. The browser rounds a shade's opacity to one
-// of 256 levels before it blends, so a color may be one level from the exact answer.
+// No picture shows until all of the artwork has loaded. These two points always get light, whatever
+// the game has dealt, unless a test has changed the first bench.
+pub fn wait_for_pictures(tab: BrowserTab) {
+  expect becomes_true(10s, () => {
+    tab.count(css(".missing")) == 0
+      and color(tab, css("#slit .print canvas"), 5.0, 235.0).2 > 0
+      and color(tab, css(".healthy canvas"), 5.0, 100.0) != black
+  })
+}
+
+pub fn open_painted() -> BrowserTab {
+  tab = open_tab("/")
+  wait_for_pictures(tab)
+  tab
+}
+
+// The browser rounds a shade's opacity to one of 256 levels before it blends, so a color may be one
+// level from the exact answer.
 pub fn becomes_color(
   tab: BrowserTab,
   canvas: Str,
@@ -22,7 +38,7 @@ pub fn becomes_color(
   y: F64,
   wanted: (Int, Int, Int),
 ) -> Bool {
-  test_tabs.becomes_true(10s, () => {
+  becomes_true(10s, () => {
     (red, green, blue) = color(tab, canvas, x, y)
     [red - wanted.0, green - wanted.1, blue - wanted.2].all(error => error.abs() <= 1)
   })
