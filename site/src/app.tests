@@ -1,5 +1,5 @@
 import test_tabs { BoundingBox, css, open_tab }
-import ./helpers/benches { button, part }
+import ./helpers/benches { part }
 import ./helpers/phones { open_phone }
 import ./helpers/repairer { enter_reading }
 
@@ -13,17 +13,6 @@ test "each chapter's link brings its heading into view" {
   }
 }
 
-test "the page fits narrow screens, with every bench open" {
-  tab = open_tab("/")
-  tab.click("The first curtain")
-  for width in [320, 390, 768, 1024] {
-    tab.resize(width, 800)
-    expect not tab.overflows_horizontally(css("html"))
-    expect not tab.overflows_horizontally(css(".bench"))
-    expect not tab.overflows_horizontally(css(".sheet button"))
-  }
-}
-
 fn is_inside(inner: BoundingBox, outer: BoundingBox) -> Bool {
   outer.x <= inner.x
     and inner.x + inner.width <= outer.x + outer.width
@@ -31,36 +20,32 @@ fn is_inside(inner: BoundingBox, outer: BoundingBox) -> Bool {
     and inner.y + inner.height <= outer.y + outer.height
 }
 
-test "the examples stay on their bench on a phone that's 320 px wide" {
-  tab = open_phone("/", 320)
-  if each(false, true) { tab.tap("The first curtain") }
-  expect not tab.overflows_horizontally(css("html"))
-  for label in ["As new", "Tired first", "Tired second", "Both tired"] {
-    example = button("springs", label)
-    expect is_inside(tab.bounding_box(example), tab.bounding_box(part("springs", ".bench")))
-    expect not tab.overflows_horizontally(example)
-  }
-}
-
 test "from 320 px up, every control is whole and on its bench, and the page fits the screen" {
   set_time_limit(240s)
-  tab = if each(true, false) { open_phone("/", 320) } else { open_tab("/") }
+  is_phone = each(true, false)
+  tab = if is_phone { open_phone("/", 320) } else { open_tab("/") }
+
+  // This opens the mystery's bench, and brings out the tester's messages.
   if each(false, true) {
-    tab.click("The first curtain")
+    if is_phone { tab.tap("The first curtain") } else { tab.click("The first curtain") }
     enter_reading(tab, "First", "13")
     tab.click("Copy link")
   }
 
   // The later widths are on each side of a change of layout.
   for width in [
-    320, 332, 344, 360, 375, 399, 400, 575, 576, 703, 704, 767, 768, 960, 1023, 1024, 1400,
+    320, 332, 344, 360, 375, 390, 399, 400, 575, 576, 703, 704, 767, 768, 960, 1023, 1024, 1400,
   ] {
     tab.resize(width, 800)
-    expect not tab.overflows_horizontally(css("html"))
-    expect not tab.overflows_horizontally(css(".bench :is(button, label, summary, [role=group])"))
-    benches = tab.bounding_boxes(css(".bench"))
-    for control in tab.bounding_boxes(css(".bench :is(button, input, label, summary)")) {
-      expect benches.any(bench => is_inside(control, bench))
+    for whole in ["html", ".bench", ".bench :is(button, label, summary, [role=group])"] {
+      expect not tab.overflows_horizontally(css(whole))
+    }
+
+    for lesson in ["slit", "springs", "flash", "wheel", "mystery", "tester"] {
+      benches = tab.bounding_boxes(part(lesson, ".bench"))
+      for control in tab.bounding_boxes(part(lesson, ".bench :is(button, input, label, summary)")) {
+        expect benches.any(bench => is_inside(control, bench))
+      }
     }
   }
 }
