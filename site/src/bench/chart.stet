@@ -1,5 +1,6 @@
 // The race as a graph, which can be dragged to move through time. Its units are the model's own:
 // microseconds across, and strips down from the top of the film.
+import browser
 import icons { Icon }
 import ../model/curtain { Strip, strip_count, top_strip }
 import ../model/flash
@@ -8,9 +9,7 @@ import ./playback { playback }
 import ./touch { finger }
 
 pub view Chart(shot: Shot, strip: Strip, player: playback) {
-  // This is the pointer that's dragging, if any is.
-  var holder: Int? = none
-  live touch = finger(on.tap: seek_to(value))
+  live pointer = finger()
 
   live end = shot.ends_at()
   live uncovering = points(List.filled_by(strip_count, each => shot.shutter.uncovered_at(each)))
@@ -30,23 +29,10 @@ pub view Chart(shot: Shot, strip: Strip, player: playback) {
       preserveAspectRatio="none"
       role="img"
       aria-label="A graph of each curtain’s height against time"
-      on.pointerdown={
-        if event.button != 0 { return }
-        @holder = event.id
-        @touch.pointer_down(event)
-        if not @touch.may_be_scrolling { seek_to(event) }
-      }
-      on.pointermove={
-        if @holder != event.id { return }
-        @touch.pointer_move(event)
-        if not @touch.may_be_scrolling { seek_to(event) }
-      }
-      on.pointerup={
-        @holder = none
-        @touch.pointer_up(event)
-      }
-      on.pointercancel={@holder = none}
-      on.touchstart={@touch.touch_start(event.handle)}
+      on.mount={@pointer.watch(element)}
+      on.pointerdown={if @pointer.is_dragging(event.id) { seek_to(event) }}
+      on.pointermove={if @pointer.is_dragging(event.id) { seek_to(event) }}
+      on.pointerup={if @pointer.has_tapped { seek_to(event) }}
     >
       for tick in ticks(@end) { <path class="grid" d="M {tick} 0 V {strip_count}"/> }
       <polygon

@@ -10,47 +10,71 @@ const judged_after = 16.0
 const too_close = 1.0
 
 // A mouse and the keys leave this `absent`.
-type Touch = absent | landed(x: F64, y: F64) | dragging | scrolling
+type Gesture = absent | landed(x: F64, y: F64) | dragging | scrolling
 
-pub helper finger(on.tap: PointerEvent) {
-  var touch = Touch.absent
+// A control has this `watch` its element, and then asks it what each event means.
+pub helper finger() {
+  var gesture = Gesture.absent
   var has_stopped_page = false
 
-  // While this is true, the control has to leave everything as it is.
-  pub live may_be_scrolling = @touch is :landed(_, _) | :scrolling
+  // This is the pointer that's down on the control, if any is. It may be a mouse.
+  var holder: Int? = none
 
-  pub fn pointer_down(event: PointerEvent) {
-    @touch = if event.touch or event.pen {
+  // Whether the last pointer to lift was a finger that tapped.
+  pub var has_tapped = false
+
+  // While this is true, the control has to leave everything as it is.
+  pub live may_be_scrolling = @gesture is :landed(_, _) | :scrolling
+
+  pub fn is_dragging(pointer_id: Int) -> Bool { @holder == pointer_id and not @may_be_scrolling }
+
+  // The pointer's listeners capture, so that they come before the control's own handlers.
+  pub fn watch(control: Element) {
+    control.on_pointerdown(event => land(event), capture: true)
+    control.on_pointermove(event => judge(event), capture: true)
+    control.on_pointerup(_ => lift(), capture: true)
+    control.on_pointercancel(_ => give_way(), capture: true)
+    control.on_touchstart(event => start_touch(event), passive: false)
+    control.on_touchend(_ => @gesture = :absent)
+    control.on_touchcancel(_ => @gesture = :absent)
+  }
+
+  fn land(event: browser.PointerEvent) {
+    if event.button != 0 { return }
+    @holder = event.pointer_id
+    @has_stopped_page = false
+    @gesture = if event.pointer_type is "touch" | "pen" {
       :landed(event.client_x, event.client_y)
     } else {
       :absent
     }
-
-    @has_stopped_page = false
   }
 
-  // This comes after `pointer_down`, unless another finger is already scrolling. It can't be
-  // canceled if the page is still gliding from an earlier swipe.
-  pub fn touch_start(event: EventHandle) {
-    if @touch == :absent { @touch = :scrolling }
-    @has_stopped_page = browser.event_of(event)?.cancelable == false
+  // This comes after `land`, unless another finger is already scrolling. It can't be canceled if
+  // the page is still gliding from an earlier swipe.
+  fn start_touch(event: TouchEvent) {
+    if @gesture == :absent { @gesture = :scrolling }
+    @has_stopped_page = not event.cancelable
   }
 
-  pub fn pointer_move(event: PointerEvent) {
-    :landed(x, y) = @touch else return
+  fn judge(event: browser.PointerEvent) {
+    if @holder != event.pointer_id { return }
+    :landed(x, y) = @gesture else return
     (across, upright) = ((event.client_x - x).abs(), (event.client_y - y).abs())
     if across.hypot(upright) < judged_after or (across - upright).abs() < too_close { return }
-    @touch = if across > upright { :dragging } else { :scrolling }
+    @gesture = if across > upright { :dragging } else { :scrolling }
   }
 
-  pub fn pointer_up(event: PointerEvent) {
-    is_tap = @touch is :landed(_, _) and not @has_stopped_page
-    @touch = :absent
-    if is_tap { on.tap(event) }
+  fn lift() {
+    @has_tapped = @gesture is :landed(_, _) and not @has_stopped_page
+    @gesture = :absent
+    @holder = none
   }
 
-  // The browser has taken the finger to scroll with, but its sliders may follow it until it lifts.
-  pub fn pointer_cancel() { @touch = :scrolling }
-
-  pub fn touch_end() { @touch = :absent }
+  // The browser has taken the finger to scroll with, but its sliders may follow it until the touch
+  // ends.
+  fn give_way() {
+    @gesture = :scrolling
+    @holder = none
+  }
 }

@@ -56,6 +56,25 @@ test "a tap sets a slider or the graph when the finger lifts" {
   expect clock(tab, "tester") == "8,000 µs"
 }
 
+test "a slider's thumb stays put under a finger that has only landed" {
+  tab = open_phone(zorki, 390)
+  spring = slider("tester", "First spring")
+  box = tab.bounding_box(spring)
+  tab.finger_down(spring, box.width / 2.0, box.height / 2.0)
+  expect tab.value(spring) == "87"
+  tab.finger_up()
+  expect tab.value(spring) == "100"
+}
+
+test "a touch on the graph that's interrupted is never taken for a tap later" {
+  tab = open_phone(zorki, 390)
+  graph = part("tester", ".chart svg")
+  tab.finger_down(graph, 4_000.0, 50.0)
+  tab.cancel_touch()
+  tab.right_click(graph)
+  expect clock(tab, "tester") == "16,000 µs"
+}
+
 test "a slanting swipe either drags or scrolls, as its start was more sideways or more upright" {
   set_time_limit(120s)
   tab = open_phone(zorki, 390)
