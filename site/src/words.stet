@@ -13,6 +13,14 @@ pub fn microseconds(time: Int) -> Text { "{time.with_commas()}\u{a0}µs" }
 
 fn strips(count: Int) -> Text { count.with_noun("strip", "strips") }
 
+// Joins two or more items, as in "a, b and c".
+pub fn listed(items: [Text]) -> Text {
+  require items.size >= 2
+
+  last = items.size - 1
+  "{items[..last].join(", ")} and {items[last]}"
+}
+
 // What the curtains are doing at this moment.
 pub fn progress(shutter: Shutter, moment: Int) -> Text {
   claim (result == "The whole frame is open, and neither curtain is in the way.")
@@ -65,12 +73,34 @@ pub fn short_finding(shutter: Shutter) -> Text {
   }
 }
 
-// This is the only place where a flash is called safe.
-pub fn flash_verdict(shutter: Shutter, fired: Int) -> Str {
-  claim (result == "Safe") == (every strip: Strip { lets_light_in(shutter, strip, fired) })
-  claim result == "Safe" or result == "Not safe"
+pub table Verdict | text: Str  | is_good: Bool {
+  passed          | "Pass"     | true
+  failed          | "Fail"     | false
+  safe            | "Safe"     | true
+  not_safe        | "Not safe" | false
+}
 
-  if flash.is_safe(shutter, fired) { "Safe" } else { "Not safe" }
+pub fn daylight_verdict(shutter: Shutter) -> Verdict {
+  claim result.text == (if advice.is_within_a_fifth(shutter) { "Pass" } else { "Fail" })
+  claim result.is_good == advice.is_within_a_fifth(shutter)
+
+  if advice.is_good(shutter, :daylight) { :passed } else { :failed }
+}
+
+pub fn flash_verdict(shutter: Shutter, fired: Int) -> Verdict {
+  claim (result.text == "Safe") == (every strip: Strip { lets_light_in(shutter, strip, fired) })
+  claim result.text == "Safe" or result.text == "Not safe"
+  claim result.is_good == (result.text == "Safe")
+
+  if flash.is_safe(shutter, fired) { :safe } else { :not_safe }
+}
+
+// The verdict on a flash that the camera times.
+pub fn contact_verdict(shutter: Shutter) -> Verdict {
+  claim result.text == (if advice.is_open_at_contact(shutter) { "Safe" } else { "Not safe" })
+  claim result.is_good == advice.is_open_at_contact(shutter)
+
+  flash_verdict(shutter, flash.contact_moment(shutter))
 }
 
 pub fn flash_finding(shutter: Shutter, fired: Int) -> Text {
@@ -106,7 +136,7 @@ pub fn x_remark(shutter: Shutter) -> Str? {
     == (shutter.delay == 10_000 and advice.is_open_at_contact(shutter))
 
   if shutter.delay != x_delay { return none }
-  if advice.is_good(shutter, :flash) { return "This is X, the safe speed for flash." }
+  if contact_verdict(shutter).is_good { return "This is X, the safe speed for flash." }
   "This is X, too fast for these springs."
 }
 
@@ -145,12 +175,6 @@ pub fn stops(exposure: Int, delay: Delay) -> Text {
   tenths = (10.0 * (F64(exposure) / F64(delay)).log2()).round()
   sign = if tenths < 0.0 { "−" } else if tenths > 0.0 { "+" } else { "" }
   "{sign}{(tenths.abs() / 10.0).to_fixed(1)}"
-}
-
-pub fn daylight_verdict(shutter: Shutter) -> Str {
-  claim result == (if advice.is_within_a_fifth(shutter) { "Pass" } else { "Fail" })
-
-  if advice.is_good(shutter, :daylight) { "Pass" } else { "Fail" }
 }
 
 pub fn condition(tension: Tension) -> Str {

@@ -4,6 +4,7 @@ import ../bench/bench { Bench }
 import ../bench/contact_sheet { ContactSheet }
 import ../bench/controls { Adjustments }
 import ../bench/playback { playback }
+import ../bench/verdict { VerdictMark }
 import ../model/dial { x_delay }
 import ../model/flash { contact_moment }
 import ../model/shot { Shot }
@@ -52,7 +53,7 @@ pub view FlashLesson() {
   <section id="flash">
     <Introduction/>
     <Bench label="A shutter and a flash" shot={@shot} player={@player}>
-      <Verdict shutter={@shutter} flash_at={@flash_at}/>
+      <Finding shutter={@shutter} flash_at={@flash_at}/>
       <div class="actions">
         <button class="primary" on.click={fire_by_hand()}>
           <Icon name={icons.zap}/>"Fire the flash now"
@@ -65,7 +66,7 @@ pub view FlashLesson() {
         <ContactSheet
           title="Timed by the camera, at every speed"
           shot={Shot { shutter: @shutter, subject: :parlor(contact_moment(@shutter)) }}
-          caption={frame => words.flash_verdict(frame.shutter, contact_moment(frame.shutter))}
+          caption={frame => words.contact_verdict(frame.shutter).text}
           on.choose={set_dial_and_fire(value)}
         />
       }
@@ -74,12 +75,10 @@ pub view FlashLesson() {
   </section>
 }
 
-view Verdict(shutter: Shutter, flash_at: Int?) {
+view Finding(shutter: Shutter, flash_at: Int?) {
   <p class="finding" role="status">
     if flash_at is some(fired) {
-      <b class={if flash.is_safe(shutter, fired) { "good" } else { "bad" }}>
-        "{words.flash_verdict(shutter, fired)}."
-      </b>
+      <VerdictMark verdict={words.flash_verdict(shutter, fired)} ending="."/>
       " {words.flash_finding(shutter, fired)}"
     } else {
       "The room is dark. Choose your moment, and fire."

@@ -36,7 +36,7 @@ pub fn describe(shot: Shot) -> Text {
 }
 
 pub fn solution(mystery: Mystery) -> Text {
-  condition = if mystery.fault == :tired { "tired" } else { "overwound" }
+  condition = words.condition(mystery.tension())
   cause = "The {mystery.culprit.name} curtain’s spring is {condition}, at {mystery.tension()}%."
   "{cause} {evidence(mystery)}"
 }

@@ -1,8 +1,8 @@
 // What the tester makes of a camera: its springs, the speeds to use, and a row for each speed.
+import ../bench/verdict { VerdictMark }
 import ../model/camera { Camera }
 import ../model/curtain { Strip, Tension }
 import ../model/dial { Speed }
-import ../model/flash { contact_moment }
 import ../model/shutter { Curtain, Delay, Shutter }
 import ../words
 
@@ -11,6 +11,10 @@ table Measured | strip: Strip | heading: Str {
   middle       | 47           | "Middle"
   top          | 95           | "Top"
 }
+
+// A reader counts the strips from 1.
+const measured_headings = words.listed(Measured.all.map(measured => "{measured.heading}"))
+const measured_strips = words.listed(Measured.all.map(measured => "{measured.strip + 1}"))
 
 // `chosen` is the bench's delay, which only marks a row.
 pub view Report(camera: Camera, chosen: Delay, on.choose: Delay) {
@@ -24,7 +28,7 @@ pub view Report(camera: Camera, chosen: Delay, on.choose: Delay) {
       <p class="advice">{words.speeds_to_use(camera)}</p>
     </div>
     <p class="key">
-      "Bottom, Middle and Top are strips 1, 48 and 96 of the picture. Each exposure is in "
+      "{measured_headings} are strips {measured_strips} of the picture. Each exposure is in "
       "microseconds, and then in stops from the delay. Choose a row to put the bench below at that "
       "speed."
     </p>
@@ -70,18 +74,8 @@ view Results(shutter: Shutter) {
     </Cell>
   }
 
-  <Cell heading="Daylight">
-    verdict = words.daylight_verdict(shutter)
-    <b class={if verdict == "Pass" { "good" } else { "bad" }}>
-      {verdict}
-    </b>
-  </Cell>
-  <Cell heading="Flash">
-    verdict = words.flash_verdict(shutter, contact_moment(shutter))
-    <b class={if verdict == "Safe" { "good" } else { "bad" }}>
-      {verdict}
-    </b>
-  </Cell>
+  <Cell heading="Daylight"><VerdictMark verdict={words.daylight_verdict(shutter)}/></Cell>
+  <Cell heading="Flash"><VerdictMark verdict={words.contact_verdict(shutter)}/></Cell>
 }
 
 // A cell repeats its column's heading on a phone, where its row becomes a card.
