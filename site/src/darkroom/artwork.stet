@@ -12,23 +12,25 @@ pub data Artwork {
   layer: OffscreenCanvas,
 }
 
+// Whether there's artwork to paint from, and if not, why not. It's `interrupted` while a canvas is
+// missing, and may yet come back. Once it has `failed`, it never will.
+pub type Supply = downloading | ready(Artwork) | interrupted | failed
+
+pub fn Supply.without_a_canvas(self) -> Supply {
+  if self is :failed { :failed } else { :interrupted }
+}
+
 type NoContext {}
 
-var loaded: Artwork? = none
-pub var has_failed = false
+var download = Supply.downloading
 
 // A browser that restarts its graphics takes each canvas away, and gives it back blank.
 var canvases_lost = 0
-pub live is_lost = @canvases_lost > 0
 
-// This is there only while all of it can be painted from.
-pub live artwork: Artwork? = if @is_lost { none } else { @loaded }
+pub live supply = if @canvases_lost > 0 { @download.without_a_canvas() } else { @download }
 
 task start {
-  @loaded = await load_all() catch _ {
-    @has_failed = true
-    return
-  }
+  @download = Supply.ready(await load_all()) catch _ { Supply.failed }
 }
 
 fn load_all() -> Artwork {
