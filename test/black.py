@@ -3,10 +3,8 @@
 
 import time
 
-from chromium import open_site
-from pictures import (
-    ACCELERATED, LOADING, become, holding, is_alike, load_again, painted, pictures, press, restart_graphics,
-)
+from chromium import holding, open_site
+from pictures import ACCELERATED, LOADING, become, is_alike, painted, pictures
 
 
 def words_and_fields(tab):
@@ -15,27 +13,22 @@ def words_and_fields(tab):
 
 for flags in [[], ACCELERATED]:
     with open_site(*flags) as tab:
-        tab.run("""
-          field = document.querySelector('.entries input');
-          field.value = '10';
-          ['input', 'change'].forEach(name => field.dispatchEvent(new Event(name, { bubbles: true })));
-        """)
-        press(tab, "The first curtain")
-        press(tab, "Set the dial to X")
+        tab.set_input(".entries input", "10")
+        tab.press("The first curtain")
+        tab.press("Set the dial to X")
         before, said = painted(tab), words_and_fields(tab)
         assert "the flash lit 96 of 96 strips" in said[0] and "10" in said
 
-        restart_graphics(tab)
+        tab.restart_graphics()
         become(tab, before)
         assert words_and_fields(tab) == said
-        press(tab, "Next frame")
+        tab.press("Next frame")
         assert len(painted(tab)) == 31
 
 with open_site() as tab:
-    load_again(tab)
     right = painted(tab)
     with holding("/wheel.svg"):
-        load_again(tab)
+        tab.go_to("/")
         for _ in range(5):
             found = pictures(tab)
             assert len(found) == 31

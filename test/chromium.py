@@ -15,6 +15,15 @@ import threading
 held = {}
 
 
+@contextlib.contextmanager
+def holding(path):
+    held[path] = threading.Event()
+    try:
+        yield
+    finally:
+        held.pop(path).set()
+
+
 class QuietHandler(http.server.SimpleHTTPRequestHandler):
     def do_GET(self):
         if gate := held.get(self.path):
@@ -28,8 +37,9 @@ class QuietHandler(http.server.SimpleHTTPRequestHandler):
 class Tab:
     """Speaks the DevTools protocol, in which each message is JSON and ends with a zero byte."""
 
-    def __init__(self, browser):
-        self.browser, self.unread, self.last_id, self.session = browser, b"", 0, {}
+    def __init__(self, browser, origin):
+        self.browser, self.origin = browser, origin
+        self.unread, self.last_id, self.session = b"", 0, {}
         target = self.call("Target.createTarget", url="about:blank")
         self.session = self.call("Target.attachToTarget", flatten=True, **target)
 
@@ -42,11 +52,6 @@ class Tab:
             pass
         assert "result" in reply, reply
         return reply["result"]
-
-    def restart_graphics(self):
-        session, self.session = self.session, {}
-        self.call("Browser.crashGpuProcess")
-        self.session = session
 
     def receive(self):
         while b"\0" not in self.unread:
@@ -63,6 +68,50 @@ class Tab:
 
     def wait_for(self, condition):
         self.run(f"(async () => {{ while (!({condition})) await new Promise(requestAnimationFrame) }})()")
+
+    def pause(self, seconds):
+        """Waits on the page's own clock, so whatever it had to do by then is done."""
+        self.run(f"new Promise(done => setTimeout(done, {1000 * seconds}))")
+
+    def go_to(self, path):
+        """Does as pasting an address does. A browser may then move to its fragment, and load nothing."""
+        self.call("Page.navigate", url=self.origin + path, transitionType="typed")
+        self.wait_for("document.querySelector('#tester .report')")
+
+    def wait_for_pictures(self):
+        self.wait_for("document.readyState == 'complete' && !document.querySelector('.missing')")
+
+    def press(self, label):
+        """Presses the first button that a screen reader would call this."""
+        self.run(f"""
+          [...document.querySelectorAll('button')]
+            .find(each => (each.ariaLabel ?? each.textContent) == {json.dumps(label)}).click()
+        """)
+        self.pause(0)
+
+    def set_input(self, selector, value):
+        """Moves a slider and lets it go, or types in a field and enters that."""
+        self.run(f"""
+          input = document.querySelector({json.dumps(selector)});
+          input.value = {json.dumps(value)};
+          ['input', 'change'].forEach(name => input.dispatchEvent(new Event(name, {{ bubbles: true }})))
+        """)
+        self.pause(0)
+
+    def restart_graphics(self):
+        """Returns once every canvas that's showing has heard of it."""
+        self.run("""
+          lost = Promise.all([...document.querySelectorAll('canvas:not([hidden])')].map(
+            each => new Promise(done => each.addEventListener('contextlost', () => done()))
+          ));
+          0
+        """)
+
+        # This call is for the browser, and not for the tab.
+        session, self.session = self.session, {}
+        self.call("Browser.crashGpuProcess")
+        self.session = session
+        self.run("lost")
 
 
 @contextlib.contextmanager
@@ -86,15 +135,17 @@ def open_site(*more_flags):
         time_limit = threading.Timer(180, browser.kill)
         time_limit.start()
         try:
-            tab = Tab(browser)
+            tab = Tab(browser, f"http://127.0.0.1:{server.server_port}")
             tab.call("Emulation.setDeviceMetricsOverride", width=1200, height=900, deviceScaleFactor=1, mobile=False)
             tab.call("Page.enable")
-            tab.call("Page.navigate", url=f"http://127.0.0.1:{server.server_port}/")
-            while tab.receive().get("method") != "Page.loadEventFired":
-                pass
 
-            # The last picture on the page is blank until the artwork has loaded.
-            tab.wait_for("document.querySelector('.healthy canvas')?.getContext('2d').getImageData(0, 0, 1, 1).data[3]")
+            # Every load fetches the drawings again, and deals the same mysteries.
+            tab.call("Network.enable")
+            tab.call("Network.setCacheDisabled", cacheDisabled=True)
+            tab.call("Page.addScriptToEvaluateOnNewDocument", source="crypto.getRandomValues = numbers => numbers.fill(4e9)")
+
+            tab.go_to("/")
+            tab.wait_for_pictures()
             yield tab
         finally:
             time_limit.cancel()

@@ -34,11 +34,6 @@ def is_red(red, green, blue):
     return red > max(green, blue) + 30
 
 
-def choose_flash_frame(tab, label):
-    tab.run(f"document.querySelector(`button[aria-label='{label}']`).click()")
-    tab.run("new Promise(requestAnimationFrame)")
-
-
 with open_site() as tab:
     for scheme in ["light", "dark"]:
         tab.call("Emulation.setEmulatedMedia", features=[{"name": "prefers-color-scheme", "value": scheme}])
@@ -62,9 +57,9 @@ with open_site() as tab:
     assert float(styles(tab, ".gloom", "fill-opacity")[0]) >= 0.7
     expect_hue(tab, ".gloom", "fill", lambda *levels: max(levels) < 20)
 
-    choose_flash_frame(tab, "1/125, Not safe")
+    tab.press("1/125, Not safe")
     expect_hue(tab, "#flash .finding b", "color", is_red)
-    choose_flash_frame(tab, "1/60, Safe")
+    tab.press("1/60, Safe")
     expect_hue(tab, "#flash .finding b", "color", is_green)
     expect_hue(tab, ".safe-window", "fill", is_green)
 
@@ -77,10 +72,5 @@ with open_site() as tab:
     expect_hue(tab, ".report tr:nth-child(n + 5) td:last-child b", "color", is_green)
     daylight = ".report tr:first-child td:nth-last-child(2) b"
     expect_hue(tab, daylight, "color", is_green)
-    tab.run("""
-      field = document.querySelector('.entries input');
-      field.value = '10';
-      ['input', 'change'].forEach(name => field.dispatchEvent(new Event(name, { bubbles: true })));
-      new Promise(requestAnimationFrame)
-    """)
+    tab.set_input(".entries input", "10")
     expect_hue(tab, daylight, "color", is_red)

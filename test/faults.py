@@ -4,10 +4,8 @@
 import random
 import time
 
-from chromium import open_site
-from pictures import (
-    ACCELERATED, LOADING, RELOAD, become, holding, is_alike, load_again, painted, pictures, press, restart_graphics,
-)
+from chromium import holding, open_site
+from pictures import ACCELERATED, LOADING, RELOAD, become, is_alike, painted, pictures
 
 DRAWINGS = ["/harbor.svg", "/parlor.svg", "/track.svg", "/wheel.svg"]
 
@@ -23,20 +21,19 @@ def watch(tab, right, seconds):
 
 
 def set_up(tab):
-    press(tab, "Set the dial to X")
-    press(tab, "Tired second")
+    tab.press("Set the dial to X")
+    tab.press("Tired second")
 
 
 draw = random.Random(1)
 for flags in [[], ACCELERATED]:
     with open_site(*flags) as tab:
-        load_again(tab)
         set_up(tab)
         right = painted(tab)
 
         # The graphics restart while some drawings have come and some haven't.
         with holding(draw.choice(DRAWINGS[1:])):
-            load_again(tab)
+            tab.go_to("/")
             set_up(tab)
             watch(tab, right, draw.random())
             tab.restart_graphics()
@@ -45,26 +42,25 @@ for flags in [[], ACCELERATED]:
 
         # They restart with no network, and the settings change while they're away.
         tab.call("Network.setBlockedURLs", urls=["*"])
-        press(tab, "As new")
-        restart_graphics(tab)
-        press(tab, "Tired second")
+        tab.press("As new")
+        tab.restart_graphics()
+        tab.press("Tired second")
         watch(tab, right, 2)
         become(tab, right)
 
 with open_site() as tab:
-    load_again(tab)
     right = painted(tab)
 
     # Canceling this event tells the browser not to bring that canvas back.
     lost = draw.randrange(len(right))
     tab.run(f"document.querySelectorAll('canvas')[{lost}].oncontextlost = event => event.preventDefault(); 0")
-    restart_graphics(tab)
+    tab.restart_graphics()
     watch(tab, right, 1)
     become(tab, [RELOAD if index == lost else each for index, each in enumerate(right)])
 
     for drawing in DRAWINGS:
         tab.call("Network.setBlockedURLs", urls=[f"*{drawing}"])
-        load_again(tab)
+        tab.go_to("/")
         become(tab, [RELOAD] * len(right))
 
     # The words aren't on black either.
@@ -74,6 +70,6 @@ with open_site() as tab:
     tab.call("Network.setBlockedURLs", urls=[])
     for kind in ["HTMLCanvasElement", "OffscreenCanvas"]:
         refusal = tab.call("Page.addScriptToEvaluateOnNewDocument", source=f"{kind}.prototype.getContext = () => null")
-        load_again(tab)
+        tab.go_to("/")
         become(tab, [RELOAD] * len(right))
         tab.call("Page.removeScriptToEvaluateOnNewDocument", **refusal)

@@ -41,7 +41,7 @@ with open_site() as tab:
     stops = list(tab_through(tab, "nav a"))
 
     # A guess brings out the rest of the controls.
-    tab.run("document.querySelector('.guesses button').click()")
+    tab.press("The first curtain")
     tab.wait_for("document.querySelector('#mystery .picker')")
     stops += tab_through(tab, ".outcome button")
 

@@ -22,17 +22,15 @@ def flick(tab):
 def clock_after_touch(tab):
     touch(tab, "touchStart", (195, 100))
     touch(tab, "touchEnd")
-    tab.run("new Promise(done => setTimeout(done, 500))")
+    tab.pause(0.5)
     return tab.run("document.querySelector('#slit .clock').textContent")
 
 
 def clock_after_stopping_a_glide(tab):
     """On a busy machine the glide may be over too soon. The browser then sends a click, and this tries again."""
     for _ in range(5):
+        tab.set_input("#slit .time", 10_000)
         tab.run("""
-          slider = document.querySelector('#slit .time');
-          slider.value = 10000;
-          slider.dispatchEvent(new Event('input', { bubbles: true }));
           scrollTo({ top: 0, behavior: 'instant' });
           was_clicked = false;
           onclick = () => { was_clicked = true };
@@ -53,8 +51,8 @@ for control in [".time", ".chart"]:
         # The control is pinned under the finger, wherever the page has got to.
         tab.run(f"""
           document.querySelector('#slit {control}').style =
-            'position: fixed; z-index: 1; inset: 80px 0 auto; height: 40px; margin: 0';
-          new Promise(done => setTimeout(done, 500))
+            'position: fixed; z-index: 1; inset: 80px 0 auto; height: 40px; margin: 0'
         """)
+        tab.pause(0.5)
         assert clock_after_stopping_a_glide(tab) == "10,000\xa0µs", control
         assert clock_after_touch(tab) == "8,000\xa0µs", control

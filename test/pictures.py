@@ -1,10 +1,6 @@
-"""Reads every picture on the page, and brings about the faults that can keep one from being painted."""
+"""Reads every picture on the page, and waits for them to be as they should."""
 
-import contextlib
-import threading
 import time
-
-import chromium
 
 ACCELERATED = [
     "--enable-gpu",
@@ -60,40 +56,3 @@ def painted(tab):
 
 def become(tab, wanted):
     wait_until(tab, lambda found: len(found) == len(wanted) and all(map(is_alike, found, wanted)))
-
-
-def restart_graphics(tab):
-    """Returns once every canvas has heard of it."""
-    tab.run("""
-      lost = Promise.all([...document.querySelectorAll('canvas')].map(
-        each => new Promise(done => each.addEventListener('contextlost', () => done()))
-      ));
-      0
-    """)
-    tab.restart_graphics()
-    tab.run("lost")
-
-
-def press(tab, label):
-    tab.run(f"""
-      [...document.querySelectorAll('button')].find(each => each.textContent == '{label}').click();
-      new Promise(done => setTimeout(done))
-    """)
-
-
-def load_again(tab):
-    """Loads the page afresh, always with the same mysteries, and doesn't wait for its drawings."""
-    tab.call("Network.enable")
-    tab.call("Network.setCacheDisabled", cacheDisabled=True)
-    tab.call("Page.addScriptToEvaluateOnNewDocument", source="crypto.getRandomValues = numbers => numbers.fill(4e9)")
-    tab.call("Page.navigate", url=tab.run("location.origin"))
-    tab.wait_for("document.querySelector('#tester')")
-
-
-@contextlib.contextmanager
-def holding(path):
-    chromium.held[path] = threading.Event()
-    try:
-        yield
-    finally:
-        chromium.held.pop(path).set()
