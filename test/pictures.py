@@ -2,13 +2,7 @@
 
 import time
 
-ACCELERATED = [
-    "--enable-gpu",
-    "--enable-gpu-rasterization",
-    "--ignore-gpu-blocklist",
-    "--use-angle=swiftshader",
-    "--enable-unsafe-swiftshader",
-]
+DRAWINGS = ["/harbor.svg", "/parlor.svg", "/track.svg", "/wheel.svg"]
 
 LOADING = "Loading…"
 RELOAD = "The picture didn’t load. Please reload the page."
@@ -56,3 +50,13 @@ def painted(tab):
 
 def become(tab, wanted):
     wait_until(tab, lambda found: len(found) == len(wanted) and all(map(is_alike, found, wanted)))
+
+
+def watch(tab, right, excuses, seconds):
+    """Sees that each picture is right, or shows one of these excuses, at least once and for this long."""
+    end = time.monotonic() + seconds
+    while True:
+        for index, (found, wanted) in enumerate(zip(pictures(tab), right, strict=True)):
+            assert found in excuses or is_alike(found, wanted), f"picture {index} is wrong, and doesn't say why"
+        if time.monotonic() > end:
+            return
