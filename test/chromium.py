@@ -89,6 +89,10 @@ class Tab:
         """)
         self.pause(0)
 
+    def press_key(self, key, code):
+        for kind in ["keyDown", "keyUp"]:
+            self.call("Input.dispatchKeyEvent", type=kind, key=key, windowsVirtualKeyCode=code)
+
     def set_input(self, selector, value):
         """Moves a slider and lets it go, or types in a field and enters that."""
         self.run(f"""

@@ -4,11 +4,6 @@
 from chromium import open_site
 
 
-def press_tab(tab):
-    for kind in ["keyDown", "keyUp"]:
-        tab.call("Input.dispatchKeyEvent", type=kind, key="Tab", windowsVirtualKeyCode=9)
-
-
 def shows_its_focus(tab):
     """Whether the focused control, and the space just around it, look different without the focus."""
     clip = tab.run("""
@@ -32,7 +27,7 @@ def tab_through(tab, first):
       control != document.body && (control.ariaLabel ?? (control.labels?.[0] ?? control).textContent)
     """):
         yield name, shows_its_focus(tab)
-        press_tab(tab)
+        tab.press_key("Tab", 9)
 
 
 with open_site() as tab:

@@ -30,7 +30,7 @@ pub helper finger() {
 
   // The pointer's listeners capture, so that they come before the control's own handlers.
   pub fn watch(control: Element) {
-    control.on_pointerdown(event => land(event), capture: true)
+    control.on_pointerdown(event => land(control, event), capture: true)
     control.on_pointermove(event => judge(event), capture: true)
     control.on_pointerup(_ => lift(), capture: true)
     control.on_pointercancel(_ => give_way(), capture: true)
@@ -39,7 +39,7 @@ pub helper finger() {
     control.on_touchcancel(_ => @gesture = :absent)
   }
 
-  fn land(event: browser.PointerEvent) {
+  fn land(control: Element, event: browser.PointerEvent) {
     if event.button != 0 { return }
     @holder = event.pointer_id
     @has_stopped_page = false
@@ -48,6 +48,9 @@ pub helper finger() {
     } else {
       :absent
     }
+
+    // A pen has to be heard even if it lifts elsewhere. A browser sees to that for a finger.
+    if event.pointer_type == "pen" { control.set_pointer_capture(event.pointer_id) }
   }
 
   // This comes after `land`, unless another finger is already scrolling. It can't be canceled if
