@@ -3,8 +3,9 @@ import ../bench/bench { Bench }
 import ../bench/contact_sheet { ContactSheet }
 import ../bench/controls { AdjustmentPanel, SpringSlider }
 import ../bench/playback { Position, playback }
+import ../model/curtain { Tension }
 import ../model/shot { Shot }
-import ../model/shutter { Curtain, Delay }
+import ../model/shutter { Curtain, Delay, Shutter }
 import ../model/worksheet { Worksheet }
 import ../tester/arrival { DamageNotice, LinkKeeper }
 import ../tester/readings { Fields }
@@ -16,6 +17,7 @@ pub view TesterLesson() {
   var worksheet = Worksheet(arrival.opening_camera)
   var delay = arrival.opening_delay
   live camera = @worksheet.camera
+  live has_refusal = @worksheet.has_refusal()
 
   <section id="tester">
     <LinkKeeper camera={@camera} delay={@delay}/>
@@ -24,27 +26,35 @@ pub view TesterLesson() {
     <div class="bench dark tester" role="group" aria-label="The tester">
       <Fields worksheet={edit @worksheet}/>
       <Report camera={@camera} chosen={@delay} on.choose={@delay = value}/>
-      <CopyLink camera={@camera} has_refusal={@worksheet.has_refusal()}/>
+      <CopyLink camera={@camera} has_refusal={@has_refusal}/>
     </div>
-    <CameraBench worksheet={edit @worksheet} delay={edit @delay}/>
+    <CameraBench
+      shutter={@camera.at(@delay)}
+      delay={edit @delay}
+      on.slide={@worksheet.slide(value.0, value.1)}
+    />
   </section>
 }
 
-view CameraBench(edit worksheet: Worksheet, edit delay: Delay) {
-  live camera = @worksheet.camera
-  live shot = Shot { shutter: @camera.at(@delay), subject: :harbor }
+// This takes the shutter and not the worksheet, so that it isn't drawn again for each key that's
+// typed.
+view CameraBench(shutter: Shutter, edit delay: Delay, on.slide: (Curtain, Tension)) {
+  live shot = Shot { shutter, subject: :harbor }
   live player = playback(@shot.ends_at(), Position.finished)
 
   <Bench label="The camera on the tester" shot={@shot} player={@player}>
-    <p class="finding" role="status">{words.finding(@shot.shutter)}</p>
+    <p class="finding" role="status">{words.finding(shutter)}</p>
     <AdjustmentPanel delay={edit @delay}>
-      for curtain in Curtain.all {
-        <SpringSlider
-          curtain={curtain}
-          tension={@camera.tension(curtain)}
-          on.slide={@worksheet.slide(curtain, value)}
-        />
-      }
+      <SpringSlider
+        curtain={:first}
+        tension={shutter.first_tension}
+        on.slide={on.slide((:first, value))}
+      />
+      <SpringSlider
+        curtain={:second}
+        tension={shutter.second_tension}
+        on.slide={on.slide((:second, value))}
+      />
     </AdjustmentPanel>
     view footer() {
       <ContactSheet
